@@ -1,0 +1,44 @@
+fn three_nodes(take empty: Graph<Text, Int>) -> Graph<Text, Int> {
+  var graph = empty
+  for colour in ["a", "b", "c"] { _ = graph.add_node(colour) }
+  graph.add_edge(0, 1, 7)
+  graph.add_edge(2, 1, 9)
+  graph.add_edge(2, 1, 8)
+  graph.add_edge(0, 0, 5)
+  graph
+}
+
+fn triples(graph: Graph<Text, Int>) -> List<(Int, Int, Int)> {
+  graph.edges.map(edge => (Int(edge.from), Int(edge.to), edge.colour))
+}
+
+test "an edge to a missing node is refused, and changes nothing" {
+  var graph = Graph<(), ()>.directed()
+  expect graph.add_node(()) == 0
+  expect graph.add_edge(0, 1, ()) fails NoSuchNode { node: 1 }
+  expect graph.add_edge(-1, 0, ()) fails NoSuchNode { node: -1 }
+  expect graph.edges.is_empty()
+}
+
+test "relabelling moves the colours and keeps each edge's direction" {
+  moved = three_nodes(Graph.directed()).relabelled([2, 0, 1])
+  expect moved.colours == ["b", "c", "a"]
+  expect triples(moved) == [(1, 0, 8), (1, 0, 9), (2, 0, 7), (2, 2, 5)]
+}
+
+test "relabelling lists an undirected edge from its smaller end" {
+  moved = three_nodes(Graph.undirected()).relabelled([2, 0, 1])
+  expect triples(moved) == [(0, 1, 8), (0, 1, 9), (0, 2, 7), (2, 2, 5)]
+}
+
+test "parallel edges follow the caller's ordering" {
+  moved = three_nodes(Graph.undirected()).relabelled_with([0, 1, 2], (a, b) => a > b)
+  expect triples(moved) == [(0, 0, 5), (0, 1, 7), (1, 2, 9), (1, 2, 8)]
+}
+
+test "a relabelling has to list each node once" {
+  wrong: List<List<Int>> = [[], [0, 1], [0, 1, 2, 3], [0, 1, 1], [0, 1, 3], [-1, 0, 1]]
+  for relabelling in wrong {
+    expect three_nodes(Graph.directed()).relabelled(relabelling) fails InvalidRelabelling {}
+  }
+}
