@@ -1,0 +1,24 @@
+// Replaces colours of any type by small numbers, so that the search never has to compare them.
+
+// Returns each item's rank, which is the number of distinct items that come before it. Returns
+// none if `before` puts neither or both of two distinct neighbours first, or an item isn't the same
+// as itself, as a NaN isn't. The ranks would then depend on the order of the list.
+pub fn ranks<T>(items: [T], same: fn(T, T) -> Bool, before: fn(T, T) -> Bool) -> List<u32>? {
+  var result = List.filled(items.size, u32(0)), rank: u32 = 0
+  sorted = items.sorted_indexes(before)
+  for place, index in sorted {
+    item = items[index]
+    if not same(item, item) { return none }
+    if place > 0 {
+      previous = items[sorted[place - 1]]
+      if not same(previous, item) {
+        if not before(previous, item) or before(item, previous) { return none }
+        rank += 1
+      }
+    }
+
+    result[index] = rank
+  }
+
+  result
+}

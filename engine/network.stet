@@ -1,0 +1,105 @@
+// The form of graph that the search works on. It has no loops, and all the edges between two nodes
+// are merged into one arc in each direction. An arc's kind stands for their colours and directions.
+
+pub data Arc { target: u32, kind: u32 }
+
+// The arcs of each node are `arcs[starts[node]..starts[node + 1]]`. Every arc has a partner that
+// runs the other way, and the kind of one determines the kind of the other.
+pub type Network { starts: List<u32>, pub readonly arcs: List<Arc> }
+
+// Nodes, arcs and kinds are numbered in 32 bits. There are at most three kinds for each edge.
+pub const max_size = 1 << 30
+
+pub fn Network.new() -> Network { Network { starts: [0], arcs: [] } }
+
+pub fn Network.add_node(edit self, arcs: [Arc]) {
+  @arcs.extend(arcs)
+  @starts.push(u32(@arcs.size))
+}
+
+pub fn Network.size(self) -> Size { @starts.size - 1 }
+
+pub fn Network.arcs_of(self, node: Int) -> [Arc] { @arcs[@starts[node]..@starts[node + 1]] }
+
+// An edge whose colour has been replaced by its rank.
+pub data RankedEdge { from: u32, to: u32, rank: u32 }
+
+// Two nodes have the same class if they have the same colour and the same loops. Neither classes
+// nor kinds depend on how the nodes are numbered.
+pub data Encoded { network: Network, classes: List<Int> }
+
+pub fn encode(is_directed: Bool, node_ranks: [u32], edges: [RankedEdge]) -> Encoded {
+  var ends = edge_ends(is_directed, node_ranks.size, edges)
+  var network = merge_parallel(edit ends)
+
+  var result = Encoded { network: Network.new(), classes: [] }, row = List<Arc>()
+  for node, rank in node_ranks {
+    var class = Int(rank) << 32
+    row.clear()
+    for arc in network.arcs_of(node) {
+      if arc.target == node { class += Int(arc.kind) + 1 } else { row.push(arc) }
+    }
+
+    result.network.add_node(row)
+    result.classes.push(class)
+  }
+
+  result
+}
+
+// Returns an arc for each end of each edge. Its kind is twice the edge's rank, plus 1 at the head
+// of a directed edge.
+fn edge_ends(is_directed: Bool, size: Size, edges: [RankedEdge]) -> Network {
+  var starts = List.filled(size + 1, u32(0))
+  for edge in edges {
+    starts[edge.from] += 1
+    starts[edge.to] += 1
+  }
+
+  // Each row is filled from its end, which leaves `starts` at the beginnings.
+  for node in 0..size { starts[node + 1] += starts[node] }
+  var arcs = List.filled(2 * edges.size, Arc { target: 0, kind: 0 })
+  for edge in edges {
+    starts[edge.from] -= 1
+    arcs[starts[edge.from]] = Arc { target: edge.to, kind: 2 * edge.rank }
+    starts[edge.to] -= 1
+    arcs[starts[edge.to]] = Arc { target: edge.from, kind: 2 * edge.rank + u32(is_directed) }
+  }
+
+  Network { starts, arcs }
+}
+
+// Replaces each bundle of arcs that have the same ends by one arc, whose kind stands for the
+// bundle.
+fn merge_parallel(edit ends: Network) -> Network {
+  first_free_kind = (ends.arcs.max_by(arc => arc.kind)?.kind else 0) + 1
+  var merged = Network.new(), row = List<Arc>()
+  var bundles = Map<List<u32>, u32>(), bundle = List<u32>()
+  for node in 0..ends.size() {
+    edit arcs = ends.arcs[ends.starts[node]..ends.starts[node + 1]]
+    arcs.sort_by_int(arc => (Int(arc.target) << 32) + arc.kind)
+    row.clear()
+    for i, arc in arcs {
+      bundle.push(arc.kind)
+      if i + 1 < arcs.size and arcs[i + 1].target == arc.target { continue }
+      unused = first_free_kind + u32(bundles.size)
+      kind = if bundle.size == 1 { arc.kind } else { bundles.get_or_insert(bundle, unused) }
+      row.push(Arc { target: arc.target, kind })
+      bundle.clear()
+    }
+
+    merged.add_node(row)
+  }
+
+  // The bundles were numbered as they were met, which depends on the numbering of the nodes.
+  var final_kinds = List.filled(bundles.size, u32(0))
+  for rank, entry in bundles.entry_list().sorted_by(entry => entry.key[..]) {
+    final_kinds[entry.value - first_free_kind] = first_free_kind + u32(rank)
+  }
+
+  for edit arc in merged.arcs {
+    if arc.kind >= first_free_kind { arc.kind = final_kinds[arc.kind - first_free_kind] }
+  }
+
+  merged
+}
