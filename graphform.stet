@@ -2,6 +2,12 @@
 
 pub module
 
+import ./engine/budget { Budget }
+import ./engine/colours { ranks }
+import ./engine/network { RankedEdge }
+import ./engine/partition { Partition }
+import ./engine/search
+
 pub data Edge<E: Owned> { from: Size, to: Size, colour: E }
 
 // A graph whose nodes have colours of type N, and whose edges have colours of type E. Use `()` for
@@ -92,4 +98,94 @@ fn inverse(numbers: [Int]) -> List<Int>? {
   }
 
   places
+}
+
+// A graph in its canonical numbering. Only `canonicalise` makes one. It can be compared, ordered
+// and used as a key whenever its colours can.
+pub type Form<N: Owned, E: Owned> { pub readonly graph: Graph<N, E> }
+
+Graph is Ordered
+Edge is Ordered
+Form is Ordered
+
+pub data Canonical<N: Owned, E: Owned> {
+  form: Form<N, E>,
+  // The number that each node has in the form.
+  relabelling: List<Int>,
+  // The steps that the search took, which is the smallest `work_limit` that allows this call.
+  work: Size,
+}
+
+pub type Problem =
+  | work_limit_exceeded(Size)
+  | unordered_node_colours
+  | unordered_edge_colours
+  | too_large
+
+Problem is Shown {
+  fn text(self) -> Text {
+    match self {
+      :work_limit_exceeded(limit) => "the search exceeded its work_limit of {limit} steps"
+      :unordered_node_colours => "the ordering ties node colours that aren't equal"
+      :unordered_edge_colours => "the ordering ties edge colours that aren't equal"
+      :too_large => "a graph can have at most {network.max_size} nodes, and as many edges"
+    }
+  }
+}
+
+// A step is roughly one visit to a node or an edge.
+pub const default_work_limit = 1_000_000_000
+
+// Finds the graph's canonical form. Hard graphs can take exponential time, so it fails if the
+// search needs more than `work_limit` steps.
+pub fn Graph.canonicalise<N: Owned + Copy + Ordered, E: Owned + Copy + Ordered>(
+  self,
+  work_limit: Size = default_work_limit,
+) -> Canonical<N, E> fails Problem {
+  @canonicalise_with((a, b) => a < b, (a, b) => a < b, work_limit)
+}
+
+// Like `canonicalise`, for colours that have no `<`, such as variants. Each function says whether
+// its first colour comes before its second, and has to be a total order. Only compare forms that
+// were made with the same orderings.
+pub fn Graph.canonicalise_with<N: Owned + Copy + Equal, E: Owned + Copy + Equal>(
+  self,
+  node_before: fn(N, N) -> Bool,
+  edge_before: fn(E, E) -> Bool,
+  work_limit: Size = default_work_limit,
+) -> Canonical<N, E> fails Problem {
+  encoded = @encoded(node_before, edge_before)
+  var budget = Budget.new(work_limit), partition = Partition.new(encoded.classes)
+  solution = {
+    partition.refine(encoded.network, edit budget)
+    search.solve(encoded.network, partition, edit budget)
+  } catch _ {
+    fail :work_limit_exceeded(work_limit)
+  }
+
+  relabelling = inverse(solution.order.map(node => Int(node))) else panic("an order lost a node")
+  graph = @relabelled_with(relabelling, edge_before) catch _ { panic("an order lost a node") }
+  Canonical { form: Form { graph }, relabelling, work: budget.spent }
+}
+
+fn Graph.encoded<N: Owned + Equal, E: Owned + Equal>(
+  self,
+  node_before: fn(N, N) -> Bool,
+  edge_before: fn(E, E) -> Bool,
+) -> network.Encoded fails Problem {
+  if max(@colours.size, @edges.size) > network.max_size { fail :too_large }
+  node_ranks = ranks(@colours, (a, b) => a == b, node_before) else fail :unordered_node_colours
+  edge_ranks = ranks(
+    @edges,
+    (a, b) => a.colour == b.colour,
+    (a, b) => edge_before(a.colour, b.colour),
+  ) else fail :unordered_edge_colours
+
+  edges = List.filled_by(@edges.size, i => RankedEdge {
+    from: u32(@edges[i].from),
+    to: u32(@edges[i].to),
+    rank: edge_ranks[i],
+  })
+
+  network.encode(@is_directed, node_ranks, edges)
 }

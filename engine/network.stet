@@ -103,3 +103,25 @@ fn merge_parallel(edit ends: Network) -> Network {
 
   merged
 }
+
+// Returns the arcs that the network would have if its nodes were numbered by their place in
+// `order`, with each row sorted. Among orders that have the same degrees in the same places,
+// certificates are equal exactly when the renumbered networks are.
+pub fn Network.certificate(self, order: [u32]) -> List<u64> {
+  var next_slot = List.filled(order.size, u32(0)), slot: u32 = 0
+  for node in order {
+    next_slot[node] = slot
+    slot += @starts[node + 1] - @starts[node]
+  }
+
+  // Each arc is listed in the row of its target, so the rows come out sorted.
+  var result = List.filled(@arcs.size, u64(0))
+  for place, node in order {
+    for arc in @arcs_of(node) {
+      result[next_slot[arc.target]] = (u64(place) << 32) | u64(arc.kind)
+      next_slot[arc.target] += 1
+    }
+  }
+
+  result
+}
