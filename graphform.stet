@@ -7,6 +7,7 @@ import ./engine/colours { ranks }
 import ./engine/network { RankedEdge }
 import ./engine/partition { Partition }
 import ./engine/search
+import ./engine/symmetry
 
 pub data Edge<E: Owned> { from: Size, to: Size, colour: E }
 
@@ -108,10 +109,18 @@ Graph is Ordered
 Edge is Ordered
 Form is Ordered
 
+pub type Symmetry = symmetry.Symmetry
+pub type Move = symmetry.Move
+
 pub data Canonical<N: Owned, E: Owned> {
   form: Form<N, E>,
   // The number that each node has in the form.
   relabelling: List<Int>,
+  // Symmetries of the input graph that generate all the others. None is the identity, and they're
+  // fewer than the nodes.
+  generators: List<Symmetry>,
+  // For each node of the input graph, the smallest node that a symmetry can carry it to.
+  orbits: List<Int>,
   // The steps that the search took, which is the smallest `work_limit` that allows this call.
   work: Size,
 }
@@ -165,7 +174,14 @@ pub fn Graph.canonicalise_with<N: Owned + Copy + Equal, E: Owned + Copy + Equal>
 
   relabelling = inverse(solution.order.map(node => Int(node))) else panic("an order lost a node")
   graph = @relabelled_with(relabelling, edge_before) catch _ { panic("an order lost a node") }
-  Canonical { form: Form { graph }, relabelling, work: budget.spent }
+  orbits = symmetry.orbits_of(solution.generators, @colours.size)
+  Canonical {
+    form: Form { graph },
+    relabelling,
+    generators: solution.generators,
+    orbits,
+    work: budget.spent,
+  }
 }
 
 fn Graph.encoded<N: Owned + Equal, E: Owned + Equal>(

@@ -3,25 +3,53 @@
 // Each level of the search tree picks a cell, and has a child for each way to single out one of its
 // nodes. A leaf puts all the nodes in order. The shape of the tree doesn't depend on the numbering,
 // so nor does the certificate of its greatest leaf.
+//
+// Two leaves with equal certificates give a symmetry, and a subtree that a symmetry maps to one
+// that's been explored is skipped. Every leaf is compared with the first, so each level of the
+// first path ends up with the whole orbit of its first child. The symmetries then generate the
+// group.
 
+import graph { UnionFind }
 import ./budget { Budget }
 import ./network { Network }
 import ./partition { Partition }
+import ./symmetry { Symmetry }
 
-pub data Solution { order: List<u32> }
+pub data Solution { order: List<u32>, generators: List<Symmetry> = [] }
 
 // A node of the search tree, on the path that's being explored.
 type Level {
   cell: u32,
   cell_size: Size,
   mark: Size,
-  child: u32? = none,          // The child that's being explored.
-  untried: List<u32>? = none,  // Most levels only ever try one child, so this is listed late.
+  is_on_first_path: Bool,
+  siblings: Siblings? = none,  // Most levels only ever try one child, so these are listed late.
 }
 
-type Leaf { order: List<u32>, certificate: List<u64> }
+// The children of a level, which are tried in ascending order after an arbitrary first one.
+type Siblings {
+  nodes: List<u32>,
+  first: Size,
+  next: Size = 0,
+  // The orbits of the indexes of `nodes`, under the symmetries that fix the path to this level.
+  orbits: UnionFind = UnionFind.new(),
+  symmetries_seen: Size = 0,
+}
 
-type Search { partition: Partition, levels: List<Level> = [], best: Leaf? = none }
+type Leaf { path: List<u32>, order: List<u32>, certificate: List<u64> }
+
+// A symmetry that joined no orbits isn't needed as a generator, but can still prune.
+type Found { symmetry: Symmetry, is_generator: Bool }
+
+type Search {
+  partition: Partition,
+  levels: List<Level> = [],
+  path: List<u32> = [],  // The child that each level is exploring.
+  first: Leaf? = none,
+  best: Leaf? = none,
+  found: List<Found> = [],
+  orbits: UnionFind = UnionFind.new(),
+}
 
 // The partition has to be equitable.
 pub fn solve(network: Network, take partition: Partition, edit budget: Budget) -> Solution {
@@ -44,12 +72,18 @@ pub fn solve(network: Network, take partition: Partition, edit budget: Budget) -
   }
 
   best = search.best else panic("every path ends at a leaf")
-  Solution { order: best.order }
+  generators = search.found.filter(found => found.is_generator).map(found => found.symmetry)
+  Solution { order: best.order, generators }
 }
 
 fn Search.open_level(edit self, edit budget: Budget) {
   cell = @first_largest_cell(edit budget)
-  @levels.push(Level { cell, cell_size: @partition.cell_size(cell), mark: @partition.mark() })
+  @levels.push(Level {
+    cell,
+    cell_size: @partition.cell_size(cell),
+    mark: @partition.mark(),
+    is_on_first_path: @first is none,
+  })
 }
 
 // Large cells give refinement the most to work with, which keeps the tree shallow.
@@ -77,33 +111,98 @@ fn largest_cell_from(partition: Partition, start: u32, enough: Size, edit budget
 
 // Goes back to the deepest level's partition, and picks its next child, if it has one.
 fn Search.next_child(edit self, edit budget: Budget) -> u32? {
-  edit level = @levels[@levels.size - 1]
+  depth = @levels.size - 1
+  edit level = @levels[depth]
   @partition.restore(level.mark)
   members = @partition.members(level.cell)
-  previous = level.child else {
-    level.child = members[0]
-    return level.child
-  }
+  previous = @path.get(depth) else return members[0]
+  @path.truncate(depth)
 
-  if level.untried is none {
+  if level.siblings is none {
     budget.spend(members.size)
-    level.untried = members.filter(node => node != previous)
+    nodes = members.sorted()
+    level.siblings = Siblings { nodes, first: index_of(nodes, previous) }
   }
 
-  edit untried = try level.untried
-  level.child = untried.pop()
-  level.child
+  edit siblings = level.siblings else panic("they were just listed")
+
+  if not level.is_on_first_path { siblings.join_orbits(@found, @path, @partition, edit budget) }
+  while siblings.next < siblings.nodes.size {
+    index = siblings.next
+    siblings.next += 1
+
+    // Every leaf so far is below the first path's levels, so all the symmetries apply to those.
+    is_new = if level.is_on_first_path {
+      starts_new_orbit(edit @orbits, siblings.nodes[index], siblings.nodes[siblings.first])
+    } else {
+      starts_new_orbit(edit siblings.orbits, index, siblings.first)
+    }
+
+    if is_new { return siblings.nodes[index] }
+  }
+
+  none
 }
+
+// An orbit is named by its smallest member, so any other has had an equivalent tried before it.
+fn starts_new_orbit(edit orbits: UnionFind, child: Size, first_child: Size) -> Bool {
+  orbits.find(child) == child and orbits.find(first_child) != child
+}
+
+// Takes in the new symmetries that fix the path. Those map the level's cell onto itself.
+fn Siblings.join_orbits(
+  edit self,
+  found: [Found],
+  path: [u32],
+  partition: Partition,
+  edit budget: Budget,
+) {
+  cell = partition.cell_of(@nodes[0])
+  for new in found[@symmetries_seen..] {
+    moved_at = path.find_where(node => new.symmetry.image(node) != node)
+    budget.spend(1 + (moved_at else path.size + new.symmetry.moves.size))
+    if moved_at is not none { continue }
+    for move in new.symmetry.moves {
+      if partition.cell_of(move.from) == cell {
+        _ = @orbits.union(index_of(@nodes, move.from), index_of(@nodes, move.to))
+      }
+    }
+  }
+
+  @symmetries_seen = found.size
+}
+
+fn index_of(sorted: [u32], node: Int) -> Size { sorted.partition_point(other => other < node) }
 
 fn Search.descend(edit self, network: Network, child: u32, edit budget: Budget) {
   budget.spend(1)
+  @path.push(child)
   @partition.individualise(child)
   while @partition.refine_step(network, edit budget) is not none {}
 }
 
 fn Search.visit_leaf(edit self, network: Network, edit budget: Budget) {
   budget.spend(network.size() + network.arcs.size)
-  leaf = Leaf { order: @partition.order, certificate: network.certificate(@partition.order) }
-  if @best is some(best) and leaf.certificate <= best.certificate { return }
-  @best = leaf
+  leaf = Leaf {
+    path: @path,
+    order: @partition.order,
+    certificate: network.certificate(@partition.order),
+  }
+
+  if @first is some(first) and leaf.certificate == first.certificate {
+    @add_symmetry(symmetry.between(first.order, leaf.order), first.path.common_prefix(@path).size)
+  } else if @best is some(best) and leaf.certificate == best.certificate {
+    @add_symmetry(symmetry.between(best.order, leaf.order), best.path.common_prefix(@path).size)
+  } else if @best.map(best => leaf.certificate > best.certificate) else true {
+    if @first is none { @first = leaf }
+    @best = leaf
+  }
+}
+
+// The symmetry maps an earlier child of the level at `fork` to its current child, so there's
+// nothing new below that child.
+fn Search.add_symmetry(edit self, take new: Symmetry, fork: Size) {
+  is_generator = symmetry.join_orbits(edit @orbits, new)
+  @found.push(Found { symmetry: new, is_generator })
+  @levels.truncate(fork + 1)
 }

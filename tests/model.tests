@@ -59,6 +59,26 @@ pub fn Sketch.least_numbering(self) -> (Bool, List<Int>, List<Link>) {
   numberings.min() else panic("there's always the identity")
 }
 
+pub fn Sketch.symmetries(self) -> List<List<Int>> {
+  unmoved = @moved(identity(@colours.size))
+  permutations(@colours.size).filter(images => @moved(images) == unmoved)
+}
+
+// Every product of the generators.
+pub fn closure(generators: [List<Int>], size: Size) -> Set<List<Int>> {
+  var all = Set.of([identity(size)]), waiting: List<List<Int>> = [identity(size)]
+  while waiting.pop() is some(images) {
+    for generator in generators {
+      product = images.map(node => generator[node])
+      if all.has(product) { continue }
+      all.add(product)
+      waiting.push(product)
+    }
+  }
+
+  all
+}
+
 // The graph that has each of the possible links whose bit is set.
 pub fn subset(is_directed: Bool, size: Size, possible: [Link], bits: Int) -> Sketch {
   chosen = identity(possible.size).filter(i => ((bits >> i) & 1) == 1)

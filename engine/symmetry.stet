@@ -1,0 +1,47 @@
+// Symmetries, and the orbits that they form.
+
+import graph { UnionFind }
+
+pub data Move { from: Size, to: Size }
+
+// A permutation of a graph's nodes. `moves` has only the nodes that it moves, in ascending order,
+// since a large graph can have as many generators as nodes, each of which moves only a few.
+pub type Symmetry { pub readonly moves: List<Move> }
+
+Symmetry is Equal
+
+// The node that this one is carried to.
+pub fn Symmetry.image(self, node: Int) -> Int {
+  at = @moves.partition_point(move => move.from < node)
+  if @moves.get(at) is some(move) and move.from == node { move.to } else { node }
+}
+
+// The symmetry that carries each node of one order to the node in the same place in the other.
+pub fn between(from: [u32], to: [u32]) -> Symmetry {
+  require from.size == to.size
+
+  var moves = List<Move>()
+  for place, node in from {
+    if node != to[place] { moves.push(Move { from: node, to: to[place] }) }
+  }
+
+  moves.sort_by_int(move => move.from)
+  Symmetry { moves }
+}
+
+// Joins each node's orbit with that of its image, and says whether any two were separate.
+pub fn join_orbits(edit orbits: UnionFind, symmetry: Symmetry) -> Bool {
+  var joined = false
+  for move in symmetry.moves {
+    if orbits.union(move.from, move.to) { joined = true }
+  }
+
+  joined
+}
+
+// Returns the smallest node in each node's orbit.
+pub fn orbits_of(generators: [Symmetry], size: Size) -> List<Int> {
+  var orbits = UnionFind.new()
+  for generator in generators { _ = join_orbits(edit orbits, generator) }
+  List.filled_by(size, node => Int(orbits.find(node)))
+}
