@@ -1,0 +1,130 @@
+// Well-known graphs, for the tests and for the script that tries large ones.
+
+import random { Rng }
+import ./model { Link, Sketch, identity, pairs }
+
+pub fn plain(size: Size, take links: List<Link>) -> Sketch {
+  Sketch { colours: List.filled(size, 0), links }
+}
+
+pub fn by_rule(size: Size, is_joined: fn(Int, Int) -> Bool) -> Sketch {
+  plain(size, pairs(size, (a, b) => a < b and is_joined(a, b)))
+}
+
+pub fn complete(size: Size) -> Sketch { by_rule(size, (_, _) => true) }
+
+pub fn cycle(size: Size) -> Sketch { plain(size, identity(size).map(a => (a, (a + 1) % size, 0))) }
+
+pub fn union(parts: [Sketch]) -> Sketch {
+  var all = plain(0, [])
+  for part in parts {
+    offset = all.colours.size
+    all.colours.extend(part.colours)
+    for (from, to, colour) in part.links { all.links.push((from + offset, to + offset, colour)) }
+  }
+
+  all
+}
+
+pub fn complement(sketch: Sketch) -> Sketch {
+  joined = Set.of(sketch.links.map(((from, to, _)) => (min(from, to), max(from, to))))
+  by_rule(sketch.colours.size, (a, b) => not joined.has((a, b)))
+}
+
+// The Cartesian product.
+pub fn product(a: Sketch, b: Sketch) -> Sketch {
+  width = b.colours.size
+  var result = union(List.filled(a.colours.size, b))
+  for (from, to, colour) in a.links {
+    for i in 0..width {
+      result.links.push((from * width + i, to * width + i, colour))
+    }
+  }
+
+  result
+}
+
+pub fn hypercube(dimensions: Size) -> Sketch {
+  if dimensions == 0 { complete(1) } else { product(complete(2), hypercube(dimensions - 1)) }
+}
+
+pub fn rooks(side: Size) -> Sketch { product(complete(side), complete(side)) }
+
+// It's strongly regular, with the same parameters as `rooks(4)`.
+pub fn shrikhande() -> Sketch {
+  steps = [(0, 1), (0, 3), (1, 0), (3, 0), (1, 1), (3, 3)]
+  by_rule(16, (a, b) => steps.has(((b / 4 - a / 4).floor_mod(4), (b - a) % 4)))
+}
+
+pub fn paley(prime: Size) -> Sketch {
+  squares = Set.of(identity(prime).map(a => a * a % prime))
+  by_rule(prime, (a, b) => squares.has(b - a))
+}
+
+// The line graph of the complete graph on 8 nodes, with every edge flipped that runs between the
+// chosen lines and the rest. Three choices give the Chang graphs.
+pub fn switched_triangular(chosen: [(Int, Int)]) -> Sketch {
+  lines = complete(8).links.map(((from, to, _)) => (from, to))
+  by_rule(28, (a, b) => {
+    (p, q) = (lines[a], lines[b])
+    meet = p.0 == q.0 or p.0 == q.1 or p.1 == q.0 or p.1 == q.1
+    meet == (chosen.has(p) == chosen.has(q))
+  })
+}
+
+// The points and lines of the projective plane over a prime field.
+pub fn projective_plane(prime: Size) -> Sketch {
+  points = identity(prime * prime).map(i => (1, i / prime, i % prime))
+    + identity(prime).map(i => (0, 1, i))
+    + [(0, 0, 1)]
+  by_rule(2 * points.size, (a, b) => {
+    if a >= points.size or b < points.size { return false }
+    (p, q) = (points[a], points[b - points.size])
+    (p.0 * q.0 + p.1 * q.1 + p.2 * q.2) % prime == 0
+  })
+}
+
+// Joins the cells of a Latin square that share a row, a column or a symbol.
+pub fn latin_square(side: Size, symbol: fn(Int, Int) -> Int) -> Sketch {
+  by_rule(
+    side * side,
+    (a, b) => a / side == b / side
+      or a % side == b % side
+      or symbol(a / side, a % side) == symbol(b / side, b % side),
+  )
+}
+
+// Every node has the same degree, so refinement alone learns little. It may have parallel edges.
+pub fn random_regular(size: Size, degree: Size, edit rng: Rng) -> Sketch {
+  require size % 2 == 0
+
+  var nodes = identity(size), links = List<Link>()
+  for _ in 0..degree {
+    rng.shuffle(edit nodes)
+    for i in 0..size by 2 { links.push((nodes[i], nodes[i + 1], 0)) }
+  }
+
+  plain(size, links)
+}
+
+// Cai, Fürer and Immerman's construction on a connected graph of degree 3. Its two versions, with
+// an odd and an even number of twists, aren't isomorphic, but refinement can't tell them apart.
+pub fn cfi(base: Sketch, twists: Size) -> Sketch {
+  var result = plain(10 * base.colours.size, []), used = List.filled(base.colours.size, 0)
+  for node in 0..base.colours.size {
+    for middle, bits in [0b000, 0b011, 0b101, 0b110] {
+      for side in 0..3 {
+        result.links.push((10 * node + 6 + middle, 10 * node + 2 * side + ((bits >> side) & 1), 0))
+      }
+    }
+  }
+
+  for i, (from, to, _) in base.links {
+    (a, b, twist) = (10 * from + 2 * used[from], 10 * to + 2 * used[to], Int(i < twists))
+    result.links.extend([(a, b + twist, 0), (a + 1, b + 1 - twist, 0)])
+    used[from] += 1
+    used[to] += 1
+  }
+
+  result
+}

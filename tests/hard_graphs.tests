@@ -1,0 +1,82 @@
+// Graphs that are too large for the model, and that refinement alone can't sort out.
+
+import graphform { Form }
+import random
+import ./families {
+  cfi, complement, complete, cycle, hypercube, latin_square, paley, product, projective_plane,
+  random_regular, rooks, shrikhande, switched_triangular, union,
+}
+import ./group_order { group_order }
+import ./model { Sketch, identity, sketch_of }
+
+// Checks that several numberings agree and that their generators are symmetries. Returns the form,
+// and the order of the group that they generate.
+fn survey(sketch: Sketch, numberings: Size = 4) -> (Form<Int, Int>, i128) {
+  size = sketch.colours.size
+  var rng = random.new(size), answers = Set<(Form<Int, Int>, i128)>()
+  for _ in 0..numberings {
+    shuffled = sketch.shuffled(edit rng)
+    found = shuffled.graph().canonicalise()
+    expect sketch_of(found.form.graph) == shuffled.moved(found.relabelling)
+
+    generators =
+      found.generators.map(generator => identity(size).map(node => generator.image(node)))
+    for images in generators {
+      expect images.sorted() == identity(size)
+      expect shuffled.moved(images) == shuffled.moved(identity(size))
+    }
+
+    answers.add((found.form, group_order(generators, size)))
+  }
+
+  expect answers.size == 1
+  answers.keys()[0]
+}
+
+fn order_of(sketch: Sketch) -> i128 { survey(sketch).1 }
+
+test "well-known graphs have their known numbers of symmetries" {
+  expect order_of(cycle(17)) == 34
+  expect order_of(Sketch { ..cycle(17), is_directed: true }) == 17
+  expect order_of(complete(12)) == 479_001_600
+  expect order_of(hypercube(5)) == 32 * 120
+  expect order_of(paley(29)) == 29 * 14
+  expect order_of(projective_plane(3)) == 2 * 5616
+  expect order_of(latin_square(5, (a, b) => (a + b) % 5)) == 600
+}
+
+test "strongly regular graphs with the same parameters are told apart" {
+  surveys = [
+    rooks(4),
+    shrikhande(),
+    switched_triangular([]),
+    switched_triangular([(0, 1), (2, 3), (4, 5), (6, 7)]),
+    switched_triangular([(0, 1), (1, 2), (0, 2), (3, 4), (4, 5), (5, 6), (6, 7), (3, 7)]),
+    switched_triangular([(0, 1), (1, 2), (2, 3), (3, 4), (4, 5), (5, 6), (6, 7), (0, 7)]),
+  ].map(sketch => survey(sketch, 12))
+
+  expect surveys.map(each => each.1) == [1152, 192, 40_320, 384, 360, 96]
+  expect Set.of(surveys.map(each => each.0)).size == surveys.size
+}
+
+test "only the parity of the twists matters in a CFI graph" {
+  prism = product(cycle(3), complete(2))
+  (even, order) = survey(cfi(prism, 0))
+  expect order == 12 * 16
+  expect survey(cfi(prism, 2)).0 == even
+  expect survey(cfi(prism, 1)).0 != even
+  expect survey(cfi(prism, 1)) == survey(cfi(prism, 3))
+}
+
+test "pieces that look alike are only swapped if they're the same" {
+  mixed = union([cycle(3), cycle(6), cycle(3), cycle(4), cycle(4)])
+  expect order_of(mixed) == (6 * 6 * 2) * 12 * (8 * 8 * 2)
+  expect order_of(complement(mixed)) == order_of(mixed)
+  expect order_of(union([rooks(4), shrikhande(), shrikhande()])) == 1152 * 192 * 192 * 2
+}
+
+test "random regular graphs have one form and one group" (seed: u32, half: u8, is_directed: Bool) {
+  var rng = random.new(seed)
+  sketch = random_regular(2 * (1 + Int(half) % 10), 2 + rng.below(3), edit rng)
+  _ = survey(Sketch { ..sketch, is_directed })
+}
