@@ -2,7 +2,7 @@
 //
 // Each level of the search tree picks a cell, and has a child for each way to single out one of its
 // nodes. A leaf puts all the nodes in order. The shape of the tree doesn't depend on the numbering,
-// so nor does the certificate of its greatest leaf.
+// so nor does the certificate of its best leaf, which has the greatest trace and then certificate.
 //
 // Two leaves with equal certificates give a symmetry, and a subtree that a symmetry maps to one
 // that's been explored is skipped. Every leaf is compared with the first, so each level of the
@@ -14,6 +14,7 @@ import ./budget { Budget }
 import ./network { Network }
 import ./partition { Partition }
 import ./symmetry { Symmetry }
+import ./trace { Trace }
 
 pub data Solution { order: List<u32>, generators: List<Symmetry> = [] }
 
@@ -22,6 +23,7 @@ type Level {
   cell: u32,
   cell_size: Size,
   mark: Size,
+  trace_size: Size,
   is_on_first_path: Bool,
   siblings: Siblings? = none,  // Most levels only ever try one child, so these are listed late.
 }
@@ -45,6 +47,7 @@ type Search {
   partition: Partition,
   levels: List<Level> = [],
   path: List<u32> = [],  // The child that each level is exploring.
+  trace: Trace = Trace.new(),
   first: Leaf? = none,
   best: Leaf? = none,
   found: List<Found> = [],
@@ -63,7 +66,7 @@ pub fn solve(network: Network, take partition: Partition, edit budget: Budget) -
       continue
     }
 
-    search.descend(network, child, edit budget)
+    if not search.descend(network, child, edit budget) { continue }
     if search.partition.is_discrete() {
       search.visit_leaf(network, edit budget)
     } else {
@@ -82,6 +85,7 @@ fn Search.open_level(edit self, edit budget: Budget) {
     cell,
     cell_size: @partition.cell_size(cell),
     mark: @partition.mark(),
+    trace_size: @trace.size(),
     is_on_first_path: @first is none,
   })
 }
@@ -114,6 +118,7 @@ fn Search.next_child(edit self, edit budget: Budget) -> u32? {
   depth = @levels.size - 1
   edit level = @levels[depth]
   @partition.restore(level.mark)
+  @trace.truncate(level.trace_size)
   members = @partition.members(level.cell)
   previous = @path.get(depth) else return members[0]
   @path.truncate(depth)
@@ -174,11 +179,17 @@ fn Siblings.join_orbits(
 
 fn index_of(sorted: [u32], node: Int) -> Size { sorted.partition_point(other => other < node) }
 
-fn Search.descend(edit self, network: Network, child: u32, edit budget: Budget) {
+// Returns false if there's nothing worth finding below the child.
+fn Search.descend(edit self, network: Network, child: u32, edit budget: Budget) -> Bool {
   budget.spend(1)
   @path.push(child)
   @partition.individualise(child)
-  while @partition.refine_step(network, edit budget) is not none {}
+  while @partition.refine_step(network, edit budget) is some(fingerprint) {
+    @trace.push(fingerprint)
+    if @trace.is_hopeless() { return false }
+  }
+
+  true
 }
 
 fn Search.visit_leaf(edit self, network: Network, edit budget: Budget) {
@@ -189,14 +200,28 @@ fn Search.visit_leaf(edit self, network: Network, edit budget: Budget) {
     certificate: network.certificate(@partition.order),
   }
 
-  if @first is some(first) and leaf.certificate == first.certificate {
+  if @first is some(first) and @trace.equals_first() and leaf.certificate == first.certificate {
     @add_symmetry(symmetry.between(first.order, leaf.order), first.path.common_prefix(@path).size)
-  } else if @best is some(best) and leaf.certificate == best.certificate {
-    @add_symmetry(symmetry.between(best.order, leaf.order), best.path.common_prefix(@path).size)
-  } else if @best.map(best => leaf.certificate > best.certificate) else true {
-    if @first is none { @first = leaf }
-    @best = leaf
+    return
   }
+
+  if @best is some(best) {
+    match @trace.standing() {
+      :behind => return
+      :level if leaf.certificate < best.certificate => return
+      :level if leaf.certificate == best.certificate => {
+        @add_symmetry(symmetry.between(best.order, leaf.order), best.path.common_prefix(@path).size)
+        return
+      }
+      :level | :ahead => {}
+    }
+  } else {
+    @first = leaf
+    @trace.keep_as_first()
+  }
+
+  @best = leaf
+  @trace.keep_as_best()
 }
 
 // The symmetry maps an earlier child of the level at `fork` to its current child, so there's

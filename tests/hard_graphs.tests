@@ -80,3 +80,10 @@ test "random regular graphs have one form and one group" (seed: u32, half: u8, i
   sketch = random_regular(2 * (1 + Int(half) % 10), 2 + rng.below(3), edit rng)
   _ = survey(Sketch { ..sketch, is_directed })
 }
+
+test "a rigid regular graph takes far less work than a full refinement for each node" {
+  var rng = random.new(1)
+  found = random_regular(2000, 3, edit rng).graph().canonicalise()
+  expect found.generators.is_empty()
+  expect found.work < 2000 * 8000 / 20
+}
