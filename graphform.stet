@@ -6,7 +6,7 @@ import ./engine/budget { Budget }
 import ./engine/colours { ranks }
 import ./engine/network { RankedEdge }
 import ./engine/partition { Partition }
-import ./engine/search
+import ./engine/solver
 import ./engine/symmetry
 
 pub data Edge<E: Owned> { from: Size, to: Size, colour: E }
@@ -167,7 +167,7 @@ pub fn Graph.canonicalise_with<N: Owned + Copy + Equal, E: Owned + Copy + Equal>
   var budget = Budget.new(work_limit), partition = Partition.new(encoded.classes)
   solution = {
     partition.refine(encoded.network, edit budget)
-    search.solve(encoded.network, partition, edit budget)
+    solver.solve(encoded.network, partition, edit budget)
   } catch _ {
     fail :work_limit_exceeded(work_limit)
   }

@@ -21,6 +21,12 @@ pub fn Network.size(self) -> Size { @starts.size - 1 }
 
 pub fn Network.arcs_of(self, node: Int) -> [Arc] { @arcs[@starts[node]..@starts[node + 1]] }
 
+// The nodes `from..to` as a network of their own. The targets of their arcs are left as they are.
+pub fn Network.rows(self, from: Int, to: Int) -> Network {
+  offset = @starts[from]
+  Network { starts: @starts[from..to + 1].map(at => at - offset), arcs: @arcs[offset..@starts[to]] }
+}
+
 // An edge whose colour has been replaced by its rank.
 pub data RankedEdge { from: u32, to: u32, rank: u32 }
 

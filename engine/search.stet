@@ -13,10 +13,9 @@ import graph { UnionFind }
 import ./budget { Budget }
 import ./network { Network }
 import ./partition { Partition }
+import ./solver { Solution }
 import ./symmetry { Symmetry }
 import ./trace { Trace }
-
-pub data Solution { order: List<u32>, generators: List<Symmetry> = [] }
 
 // A node of the search tree, on the path that's being explored.
 type Level {
@@ -54,10 +53,8 @@ type Search {
   orbits: UnionFind = UnionFind.new(),
 }
 
-// The partition has to be equitable.
+// The partition has to be equitable, and not yet discrete.
 pub fn solve(network: Network, take partition: Partition, edit budget: Budget) -> Solution {
-  if partition.is_discrete() { return Solution { order: partition.order } }
-
   var search = Search { partition }
   search.open_level(edit budget)
   while not search.levels.is_empty() {

@@ -25,6 +25,19 @@ pub fn between(from: [u32], to: [u32]) -> Symmetry {
     if node != to[place] { moves.push(Move { from: node, to: to[place] }) }
   }
 
+  of_moves(moves)
+}
+
+// The symmetry that swaps the nodes in the same places of two lists, which have none in common.
+pub fn swapping(a: [u32], b: [u32]) -> Symmetry { between(a + b, b + a) }
+
+// The same symmetry, in a numbering where each node is called `names[node]`.
+pub fn renamed(symmetry: Symmetry, names: [u32]) -> Symmetry {
+  of_moves(symmetry.moves.map(move => Move { from: names[move.from], to: names[move.to] }))
+}
+
+fn of_moves(take unsorted: List<Move>) -> Symmetry {
+  var moves = unsorted
   moves.sort_by_int(move => move.from)
   Symmetry { moves }
 }

@@ -15,6 +15,12 @@ pub fn complete(size: Size) -> Sketch { by_rule(size, (_, _) => true) }
 
 pub fn cycle(size: Size) -> Sketch { plain(size, identity(size).map(a => (a, (a + 1) % size, 0))) }
 
+pub fn star(size: Size) -> Sketch { plain(size, identity(size - 1).map(a => (0, a + 1, 0))) }
+
+pub fn binary_tree(size: Size) -> Sketch {
+  plain(size, identity(size - 1).map(a => (a / 2, a + 1, 0)))
+}
+
 pub fn union(parts: [Sketch]) -> Sketch {
   var all = plain(0, [])
   for part in parts {

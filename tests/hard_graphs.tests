@@ -3,8 +3,8 @@
 import graphform { Form }
 import random
 import ./families {
-  cfi, complement, complete, cycle, hypercube, latin_square, paley, product, projective_plane,
-  random_regular, rooks, shrikhande, switched_triangular, union,
+  binary_tree, cfi, complement, complete, cycle, hypercube, latin_square, paley, plain, product,
+  projective_plane, random_regular, rooks, shrikhande, star, switched_triangular, union,
 }
 import ./group_order { group_order }
 import ./model { Sketch, identity, sketch_of }
@@ -86,4 +86,43 @@ test "a rigid regular graph takes far less work than a full refinement for each 
   found = random_regular(2000, 3, edit rng).graph().canonicalise()
   expect found.generators.is_empty()
   expect found.work < 2000 * 8000 / 20
+}
+
+// Builds a graph from stacked unions and complements, which nests pieces inside pieces.
+type Layer = add_cycle(u8) | add_node | double | flip
+
+test "nested pieces have one form and one group" (layers: List<Layer>) {
+  var sketch = complete(1)
+  for layer in layers.first_items(8) {
+    grown = match layer {
+      :add_cycle(size) => union([sketch, cycle(3 + Int(size) % 3)])
+      :add_node => union([sketch, complete(1)])
+      :double => union([sketch, sketch])
+      :flip => complement(sketch)
+    }
+
+    if grown.colours.size <= 16 { sketch = grown }
+  }
+
+  expect survey(sketch, 2).1 == survey(complement(sketch), 1).1
+}
+
+fn work_for_each_item(sketch: Sketch) -> Int {
+  sketch.graph().canonicalise().work / (sketch.colours.size + sketch.links.size)
+}
+
+test "graphs that fall into pieces take nearly linear work" {
+  cycles = union(List.filled_by(40, i => cycle(3 + i % 7)))
+  for sketch in [
+    plain(2000, []),
+    star(2000),
+    binary_tree(2047),
+    complete(100),
+    cycles,
+    complement(cycles),
+  ] {
+    expect work_for_each_item(sketch) < 100
+  }
+
+  expect order_of(binary_tree(31)) == 1 << 15
 }

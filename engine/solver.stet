@@ -1,0 +1,70 @@
+// Puts a network in canonical order by divide and conquer, and searches only what can't be divided.
+//
+// A search of the whole would take quadratic time on a tree or on many copies of one component, and
+// exponential time on components that refinement can't tell apart.
+
+import ./budget { Budget }
+import ./network { Network }
+import ./partition { Partition }
+import ./pieces { Pieces }
+import ./search
+import ./symmetry { Symmetry }
+
+// `order` keeps each node inside its cell, and the generators generate every symmetry that does.
+pub data Solution { order: List<u32>, generators: List<Symmetry> = [] }
+
+// The cell of each of a piece's nodes in canonical order, and the piece's certificate. Two pieces
+// have the same shape exactly when a symmetry swaps them.
+type Shape = (List<u32>, List<u64>)
+
+// The partition has to be equitable. A piece only divides again if it shares its cells with others
+// that are at least half its size, so the recursion's depth is logarithmic.
+pub fn solve(network: Network, partition: Partition, edit budget: Budget) -> Solution {
+  if partition.is_discrete() { return Solution { order: partition.order } }
+  solve_pieces(pieces.split(network, partition, edit budget), partition, edit budget)
+}
+
+fn solve_pieces(all: Pieces, partition: Partition, edit budget: Budget) -> Solution {
+  // For each shape, the nodes of one copy after another, each in canonical order.
+  var copies = Map<Shape, List<u32>>(), generators = List<Symmetry>()
+  for piece in 0..all.size() {
+    nodes = all.nodes_of(piece)
+    network = all.network_of(piece)
+    budget.spend(nodes.size + network.arcs.size)
+    inner = Partition.new(nodes.map(node => Int(partition.cell_of(node))))
+    solution = if all.size() == 1 {
+      search.solve(network, inner, edit budget)
+    } else {
+      solve(network, inner, edit budget)
+    }
+
+    order = solution.order.map(index => nodes[index])
+    shape = (order.map(node => partition.cell_of(node)), network.certificate(solution.order))
+    edit earlier = copies.get_or_insert(shape, [])
+
+    // The first copy's symmetries and the swaps generate those of the other copies.
+    if earlier.is_empty() {
+      for generator in solution.generators { generators.push(symmetry.renamed(generator, nodes)) }
+    } else {
+      generators.push(symmetry.swapping(earlier.last_items(order.size), order))
+    }
+
+    earlier.extend(order)
+  }
+
+  Solution { order: merged_order(copies, partition), generators }
+}
+
+// Fills each cell with its nodes from one piece after another, in the order of their shapes.
+fn merged_order(copies: Map<Shape, List<u32>>, partition: Partition) -> List<u32> {
+  var order = copy partition.order, filled = List.filled(order.size, u32(0))
+  for entry in copies.entry_list().sorted_by(entry => (entry.key.0[..], entry.key.1[..])) {
+    for node in entry.value {
+      cell = partition.cell_of(node)
+      order[cell + filled[cell]] = node
+      filled[cell] += 1
+    }
+  }
+
+  order
+}
