@@ -22,7 +22,13 @@ pub fn Pieces.network_of(self, piece: Size) -> Network {
   @rows.rows(@starts[piece], @starts[piece + 1])
 }
 
-pub fn split(network: Network, partition: Partition, edit budget: Budget) -> Pieces {
+// Gives up, and returns none, if any piece has more than `max_piece` nodes.
+pub fn split(
+  network: Network,
+  partition: Partition,
+  max_piece: Size,
+  edit budget: Budget,
+) -> Pieces? {
   budget.spend(network.size())
   var pieces = Pieces { nodes: [], starts: [0], rows: Network.new() }
   var indexes: List<u32?> = List.filled(network.size(), none)
@@ -35,6 +41,7 @@ pub fn split(network: Network, partition: Partition, edit budget: Budget) -> Pie
 
     // This is a breadth-first search, whose queue is the nodes that have no row yet.
     while pieces.nodes.get(pieces.rows.size()) is some(node) {
+      if pieces.nodes.size - start > max_piece { return none }
       budget.spend(1 + network.arcs_of(node).size)
       simplifier.simplify(network, partition, node)
       for edit arc in simplifier.row {

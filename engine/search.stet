@@ -64,8 +64,8 @@ pub fn solve(network: Network, take partition: Partition, edit budget: Budget) -
     }
 
     if not search.descend(network, child, edit budget) { continue }
-    if search.partition.is_discrete() {
-      search.visit_leaf(network, edit budget)
+    if search.solve_as_leaf(network, edit budget) is some(solution) {
+      search.visit_leaf(network, solution, edit budget)
     } else {
       search.open_level(edit budget)
     }
@@ -189,13 +189,20 @@ fn Search.descend(edit self, network: Network, child: u32, edit budget: Budget) 
   true
 }
 
-fn Search.visit_leaf(edit self, network: Network, edit budget: Budget) {
+// The path ends where the partition is discrete, or the network has fallen into pieces. Looking for
+// pieces costs as much as a leaf, so it's only done at depths that are powers of two.
+fn Search.solve_as_leaf(self, network: Network, edit budget: Budget) -> Solution? {
+  if @partition.is_discrete() { return Solution { order: @partition.order } }
+  depth = @path.size
+  if (depth & (depth - 1)) != 0 { return none }
+  solver.solve_if_divided(network, @partition, edit budget)
+}
+
+fn Search.visit_leaf(edit self, network: Network, take solution: Solution, edit budget: Budget) {
   budget.spend(network.size() + network.arcs.size)
-  leaf = Leaf {
-    path: @path,
-    order: @partition.order,
-    certificate: network.certificate(@partition.order),
-  }
+  Solution { order, generators } = take solution
+  certificate = network.certificate(order)
+  leaf = Leaf { path: @path, order, certificate }
 
   if @first is some(first) and @trace.equals_first() and leaf.certificate == first.certificate {
     @add_symmetry(symmetry.between(first.order, leaf.order), first.path.common_prefix(@path).size)
@@ -213,6 +220,12 @@ fn Search.visit_leaf(edit self, network: Network, edit budget: Budget) {
       :level | :ahead => {}
     }
   } else {
+    // These generate the symmetries that fix the whole first path. A later leaf's aren't needed.
+    for generator in take generators {
+      _ = symmetry.join_orbits(edit @orbits, generator)
+      @found.push(Found { symmetry: generator, is_generator: true })
+    }
+
     @first = leaf
     @trace.keep_as_first()
   }

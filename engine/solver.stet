@@ -21,7 +21,22 @@ type Shape = (List<u32>, List<u64>)
 // that are at least half its size, so the recursion's depth is logarithmic.
 pub fn solve(network: Network, partition: Partition, edit budget: Budget) -> Solution {
   if partition.is_discrete() { return Solution { order: partition.order } }
-  solve_pieces(pieces.split(network, partition, edit budget), partition, edit budget)
+  all = pieces.split(network, partition, network.size(), edit budget)
+    else panic("no piece is larger than the whole")
+
+  solve_pieces(all, partition, edit budget)
+}
+
+// Like `solve`, but returns none unless the network falls well apart. A search solves the pieces
+// again at each of its leaves, so this only pays if they're much smaller than the whole.
+pub fn solve_if_divided(network: Network, partition: Partition, edit budget: Budget) -> Solution? {
+  budget.spend(network.size())
+  unsettled = partition.order.count(node => partition.cell_size(partition.cell_of(node)) > 1)
+  solve_pieces(
+    try pieces.split(network, partition, unsettled / 2, edit budget),
+    partition,
+    edit budget,
+  )
 }
 
 fn solve_pieces(all: Pieces, partition: Partition, edit budget: Budget) -> Solution {

@@ -32,6 +32,14 @@ pub fn union(parts: [Sketch]) -> Sketch {
   all
 }
 
+// Gives each node a copy of `ornament` of its own, and joins it to all of that copy's nodes.
+pub fn corona(base: Sketch, ornament: Sketch) -> Sketch {
+  (size, width) = (base.colours.size, ornament.colours.size)
+  var result = union([base] + List.filled(size, ornament))
+  for i in 0..size * width { result.links.push((i / width, size + i, 0)) }
+  result
+}
+
 pub fn complement(sketch: Sketch) -> Sketch {
   joined = Set.of(sketch.links.map(((from, to, _)) => (min(from, to), max(from, to))))
   by_rule(sketch.colours.size, (a, b) => not joined.has((a, b)))

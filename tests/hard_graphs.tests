@@ -3,8 +3,8 @@
 import graphform { Form }
 import random
 import ./families {
-  binary_tree, cfi, complement, complete, cycle, hypercube, latin_square, paley, plain, product,
-  projective_plane, random_regular, rooks, shrikhande, star, switched_triangular, union,
+  binary_tree, cfi, complement, complete, corona, cycle, hypercube, latin_square, paley, plain,
+  product, projective_plane, random_regular, rooks, shrikhande, star, switched_triangular, union,
 }
 import ./group_order { group_order }
 import ./model { Sketch, identity, sketch_of }
@@ -125,4 +125,17 @@ test "graphs that fall into pieces take nearly linear work" {
   }
 
   expect order_of(binary_tree(31)) == 1 << 15
+}
+
+test "graphs that only fall apart during the search keep all their symmetries" {
+  expect order_of(corona(cycle(7), plain(2, []))) == 14 << 7
+  expect order_of(corona(cycle(5), cycle(5))) == 10 * 100_000
+  expect order_of(corona(shrikhande(), complete(2))) == 192 << 16
+  expect work_for_each_item(corona(cycle(500), plain(2, []))) < 200
+}
+
+test "hanging twins on every node doubles the group for each" (seed: u32, half: u8) {
+  var rng = random.new(seed)
+  base = random_regular(2 * (1 + Int(half) % 4), 3, edit rng)
+  expect survey(corona(base, plain(2, [])), 2).1 == survey(base, 1).1 << base.colours.size
 }
