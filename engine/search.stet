@@ -191,6 +191,7 @@ fn Search.descend(edit self, network: Network, child: u32, edit budget: Budget) 
 
 // The path ends where the partition is discrete, or the network has fallen into pieces. Looking for
 // pieces costs as much as a leaf, so it's only done at depths that are powers of two.
+// allow(may-not-terminate): it only recurses on pieces of at most half the network.
 fn Search.solve_as_leaf(self, network: Network, edit budget: Budget) -> Solution? {
   if @partition.is_discrete() { return Solution { order: @partition.order } }
   depth = @path.size

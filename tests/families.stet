@@ -59,7 +59,9 @@ pub fn product(a: Sketch, b: Sketch) -> Sketch {
 }
 
 pub fn hypercube(dimensions: Size) -> Sketch {
-  if dimensions == 0 { complete(1) } else { product(complete(2), hypercube(dimensions - 1)) }
+  var cube = complete(1)
+  for _ in 0..dimensions { cube = product(complete(2), cube) }
+  cube
 }
 
 pub fn rooks(side: Size) -> Sketch { product(complete(side), complete(side)) }
@@ -119,6 +121,39 @@ pub fn random_regular(size: Size, degree: Size, edit rng: Rng) -> Sketch {
   }
 
   plain(size, links)
+}
+
+// A cycle with random chords, which is connected, has degree 3 and has no parallel edges.
+pub fn random_cubic(size: Size, edit rng: Rng) -> Sketch {
+  require size >= 4
+
+  loop {
+    chords = random_regular(size, 1, edit rng).links
+    if chords.all(((from, to, _)) => 1 < (from - to).abs() < size - 1) {
+      return plain(size, cycle(size).links + chords)
+    }
+  }
+}
+
+// A Latin square that usually has no symmetry. It starts from addition, and then many times swaps
+// the symbols of two lines in a cycle of their cells, taking rows and columns in turn.
+pub fn random_latin_square(side: Size, edit rng: Rng) -> Sketch {
+  var rows = List.filled_by(side, a => List.filled_by(side, b => (a + b) % side))
+  for _ in 0..20 * side {
+    (a, b, first) = (rng.below(side), rng.below(side), rng.below(side))
+    (upper, lower) = (copy rows[a], copy rows[b])
+    var column = first
+    loop {
+      rows[a][column] = lower[column]
+      rows[b][column] = upper[column]
+      column = upper.find(lower[column]) else panic("a row has every symbol")
+      if column == first { break }
+    }
+
+    rows = List.filled_by(side, i => rows.map(row => row[i]))
+  }
+
+  latin_square(side, (a, b) => rows[a][b])
 }
 
 // Cai, Fürer and Immerman's construction on a connected graph of degree 3. Its two versions, with

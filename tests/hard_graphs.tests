@@ -4,7 +4,8 @@ import graphform { Form }
 import random
 import ./families {
   binary_tree, cfi, complement, complete, corona, cycle, hypercube, latin_square, paley, plain,
-  product, projective_plane, random_regular, rooks, shrikhande, star, switched_triangular, union,
+  product, projective_plane, random_cubic, random_regular, rooks, shrikhande, star,
+  switched_triangular, union,
 }
 import ./group_order { group_order }
 import ./model { Sketch, identity, sketch_of }
@@ -83,7 +84,7 @@ test "random regular graphs have one form and one group" (seed: u32, half: u8, i
 
 test "a rigid regular graph takes far less work than a full refinement for each node" {
   var rng = random.new(1)
-  found = random_regular(2000, 3, edit rng).graph().canonicalise()
+  found = random_cubic(2000, edit rng).graph().canonicalise()
   expect found.generators.is_empty()
   expect found.work < 2000 * 8000 / 20
 }

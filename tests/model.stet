@@ -44,9 +44,14 @@ pub fn Sketch.shuffled(self, edit rng: Rng) -> Sketch {
 }
 
 pub fn permutations(size: Size) -> List<List<Int>> {
-  if size == 0 { return [[]] }
-  permutations(size - 1)
-    .flat_map(shorter => List.filled_by(size, at => shorter[..at] + [size - 1] + shorter[at..]))
+  var all: List<List<Int>> = [[]]
+  for node in 0..size {
+    all = all.flat_map(
+      shorter => List.filled_by(node + 1, at => shorter[..at] + [node] + shorter[at..])
+    )
+  }
+
+  all
 }
 
 // Two graphs are isomorphic exactly when these are equal.
