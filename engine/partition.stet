@@ -14,6 +14,12 @@ type Node { position: u32, cell: u32, hits: u32 = 0 }
 // The nodes that have hits are the last `hit_count` of their cell.
 type Cell { end: u32 = 0, hit_count: u32 = 0, is_queued: Bool = false }
 
+// A cell that's waiting to split others, with the size that it had when it was queued.
+type Splitter { size: u32, cell: u32 }
+
+// Small splitters are cheap, and soonest show that a path of the search is hopeless.
+fn is_sooner(a: Splitter, b: Splitter) -> Bool { (a.size, a.cell) < (b.size, b.cell) }
+
 // What there was before a cell was split.
 type Split { start: u32, end: u32, cell_count: u32 }
 
@@ -23,7 +29,7 @@ pub type Partition {
   cells: List<Cell>,  // Only the items at a cell's start mean anything.
   cell_count: u32 = 0,
   history: List<Split> = [],
-  splitters: Deque<u32> = Deque(),  // The cells that may still split others.
+  splitters: Heap<Splitter> = Heap(),  // The cells that may still split others.
   // These two are scratch space for `refine_step`.
   gathered: List<Arc> = [],
   hit_cells: List<u32> = [],
@@ -78,7 +84,7 @@ pub fn Partition.individualise(edit self, node: u32) {
 // Returns none if there's nothing left to do.
 pub fn Partition.refine_step(edit self, network: Network, edit budget: Budget) -> u64? {
   if @is_discrete() { return none }
-  splitter = try @splitters.pop_front()
+  splitter = (try @splitters.pop(is_sooner)).cell
   @cells[splitter].is_queued = false
 
   @gathered.clear()
@@ -106,7 +112,8 @@ pub fn Partition.mark(self) -> Size { @history.size }
 
 // Merges the cells that were split since the mark, and abandons any refinement that's under way.
 pub fn Partition.restore(edit self, mark: Size) {
-  while @splitters.pop_front() is some(cell) { @cells[cell].is_queued = false }
+  for splitter in @splitters.unordered() { @cells[splitter.cell].is_queued = false }
+  @splitters.clear()
   for split in reverse @history[mark..] {
     for node in @order[@cells[split.start].end..split.end] { @nodes[node].cell = split.start }
     @cells[split.start].end = split.end
@@ -196,7 +203,7 @@ fn Partition.enqueue_fragments(edit self, start: u32, end: u32, was_queued: Bool
 
 fn Partition.enqueue(edit self, cell: u32) {
   @cells[cell].is_queued = true
-  @splitters.push_back(cell)
+  @splitters.push(Splitter { size: u32(@cell_size(cell)), cell }, is_sooner)
 }
 
 fn mixed(fingerprint: u64, high: u32, low: u32) -> u64 {
