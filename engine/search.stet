@@ -14,6 +14,7 @@ import ./budget { Budget }
 import ./network { Network }
 import ./partition { Partition }
 import ./solver { Solution }
+import ./stabiliser { Stabiliser }
 import ./symmetry { Symmetry }
 import ./trace { Trace }
 
@@ -39,23 +40,20 @@ type Siblings {
 
 type Leaf { path: List<u32>, order: List<u32>, certificate: List<u64> }
 
-// A symmetry that joined no orbits isn't needed as a generator, but can still prune.
-type Found { symmetry: Symmetry, is_generator: Bool }
-
 type Search {
   partition: Partition,
   levels: List<Level> = [],
-  path: List<u32> = [],  // The child that each level is exploring.
+  stabiliser: Stabiliser,  // Its path has the child that each level is exploring.
   trace: Trace = Trace.new(),
   first: Leaf? = none,
   best: Leaf? = none,
-  found: List<Found> = [],
+  generators: List<Symmetry> = [],
   orbits: UnionFind = UnionFind.new(),
 }
 
 // The partition has to be equitable, and not yet discrete.
 pub fn solve(network: Network, take partition: Partition, edit budget: Budget) -> Solution {
-  var search = Search { partition }
+  var search = Search { partition, stabiliser: Stabiliser.new(network.size()) }
   search.open_level(edit budget)
   while not search.levels.is_empty() {
     child = search.next_child(edit budget) else {
@@ -72,8 +70,7 @@ pub fn solve(network: Network, take partition: Partition, edit budget: Budget) -
   }
 
   best = search.best else panic("every path ends at a leaf")
-  generators = search.found.filter(found => found.is_generator).map(found => found.symmetry)
-  Solution { order: best.order, generators }
+  Solution { order: best.order, generators: search.generators }
 }
 
 fn Search.open_level(edit self, edit budget: Budget) {
@@ -117,8 +114,8 @@ fn Search.next_child(edit self, edit budget: Budget) -> u32? {
   @partition.restore(level.mark)
   @trace.truncate(level.trace_size)
   members = @partition.members(level.cell)
-  previous = @path.get(depth) else return members[0]
-  @path.truncate(depth)
+  previous = @stabiliser.path.get(depth) else return members[0]
+  @stabiliser.truncate(depth)
 
   if level.siblings is none {
     budget.spend(members.size)
@@ -128,7 +125,7 @@ fn Search.next_child(edit self, edit budget: Budget) -> u32? {
 
   edit siblings = level.siblings else panic("they were just listed")
 
-  if not level.is_on_first_path { siblings.join_orbits(@found, @path, @partition, edit budget) }
+  if not level.is_on_first_path { siblings.join_orbits(@stabiliser, edit budget) }
   while siblings.next < siblings.nodes.size {
     index = siblings.next
     siblings.next += 1
@@ -152,34 +149,25 @@ fn starts_new_orbit(edit orbits: UnionFind, child: Size, first_child: Size) -> B
 }
 
 // Takes in the new symmetries that fix the path. Those map the level's cell onto itself.
-fn Siblings.join_orbits(
-  edit self,
-  found: [Found],
-  path: [u32],
-  partition: Partition,
-  edit budget: Budget,
-) {
-  cell = partition.cell_of(@nodes[0])
-  for new in found[@symmetries_seen..] {
-    moved_at = path.find_where(node => new.symmetry.image(node) != node)
-    budget.spend(1 + (moved_at else path.size + new.symmetry.moves.size))
-    if moved_at is not none { continue }
-    for move in new.symmetry.moves {
-      if partition.cell_of(move.from) == cell {
-        _ = @orbits.union(index_of(@nodes, move.from), index_of(@nodes, move.to))
-      }
+fn Siblings.join_orbits(edit self, known: Stabiliser, edit budget: Budget) {
+  if @symmetries_seen == known.symmetry_count() { return }
+  for index, node in @nodes {
+    movers = known.movers_of(node, since: @symmetries_seen)
+    budget.spend(1 + movers.size)
+    for mover in movers {
+      if known.fixes_path(mover) { _ = @orbits.union(index, index_of(@nodes, mover.image)) }
     }
   }
 
-  @symmetries_seen = found.size
+  @symmetries_seen = known.symmetry_count()
 }
 
 fn index_of(sorted: [u32], node: Int) -> Size { sorted.partition_point(other => other < node) }
 
 // Returns false if there's nothing worth finding below the child.
 fn Search.descend(edit self, network: Network, child: u32, edit budget: Budget) -> Bool {
-  budget.spend(1)
-  @path.push(child)
+  budget.spend(1 + @stabiliser.movers_of(child).size)
+  @stabiliser.push(child)
   @partition.individualise(child)
   while @partition.refine_step(network, edit budget) is some(fingerprint) {
     @trace.push(fingerprint)
@@ -194,7 +182,7 @@ fn Search.descend(edit self, network: Network, child: u32, edit budget: Budget) 
 // allow(may-not-terminate): it only recurses on pieces of at most half the network.
 fn Search.solve_as_leaf(self, network: Network, edit budget: Budget) -> Solution? {
   if @partition.is_discrete() { return Solution { order: @partition.order } }
-  depth = @path.size
+  depth = @stabiliser.path.size
   if (depth & (depth - 1)) != 0 { return none }
   solver.solve_if_divided(network, @partition, edit budget)
 }
@@ -203,10 +191,13 @@ fn Search.visit_leaf(edit self, network: Network, take solution: Solution, edit 
   budget.spend(network.size() + network.arcs.size)
   Solution { order, generators } = take solution
   certificate = network.certificate(order)
-  leaf = Leaf { path: @path, order, certificate }
+  leaf = Leaf { path: @stabiliser.path, order, certificate }
 
   if @first is some(first) and @trace.equals_first() and leaf.certificate == first.certificate {
-    @add_symmetry(symmetry.between(first.order, leaf.order), first.path.common_prefix(@path).size)
+    @add_symmetry(
+      symmetry.between(first.order, leaf.order),
+      first.path.common_prefix(leaf.path).size,
+    )
     return
   }
 
@@ -215,7 +206,10 @@ fn Search.visit_leaf(edit self, network: Network, take solution: Solution, edit 
       :behind => return
       :level if leaf.certificate < best.certificate => return
       :level if leaf.certificate == best.certificate => {
-        @add_symmetry(symmetry.between(best.order, leaf.order), best.path.common_prefix(@path).size)
+        @add_symmetry(
+          symmetry.between(best.order, leaf.order),
+          best.path.common_prefix(leaf.path).size,
+        )
         return
       }
       :level | :ahead => {}
@@ -224,7 +218,8 @@ fn Search.visit_leaf(edit self, network: Network, take solution: Solution, edit 
     // These generate the symmetries that fix the whole first path. A later leaf's aren't needed.
     for generator in take generators {
       _ = symmetry.join_orbits(edit @orbits, generator)
-      @found.push(Found { symmetry: generator, is_generator: true })
+      @stabiliser.add(generator)
+      @generators.push(generator)
     }
 
     @first = leaf
@@ -238,7 +233,9 @@ fn Search.visit_leaf(edit self, network: Network, take solution: Solution, edit 
 // The symmetry maps an earlier child of the level at `fork` to its current child, so there's
 // nothing new below that child.
 fn Search.add_symmetry(edit self, take new: Symmetry, fork: Size) {
-  is_generator = symmetry.join_orbits(edit @orbits, new)
-  @found.push(Found { symmetry: new, is_generator })
+  @stabiliser.add(new)
+
+  // One that joins no orbits can still prune, but isn't needed as a generator.
+  if symmetry.join_orbits(edit @orbits, new) { @generators.push(new) }
   @levels.truncate(fork + 1)
 }
