@@ -4,8 +4,8 @@ import graphform { Form }
 import random
 import ./families {
   binary_tree, cfi, complement, complete, corona, cycle, hypercube, latin_square, paley, plain,
-  product, projective_plane, random_cubic, random_regular, rooks, shrikhande, star,
-  switched_triangular, union,
+  product, projective_plane, random_cubic, random_latin_square, random_regular, rooks, shrikhande,
+  star, switched_triangular, union,
 }
 import ./group_order { group_order }
 import ./model { Sketch, identity, sketch_of }
@@ -139,4 +139,52 @@ test "hanging twins on every node doubles the group for each" (seed: u32, half: 
   var rng = random.new(seed)
   base = random_regular(2 * (1 + Int(half) % 4), 3, edit rng)
   expect survey(corona(base, plain(2, [])), 2).1 == survey(base, 1).1 << base.colours.size
+}
+
+// Here the search meets children that look alike but aren't equivalent, so its best leaf moves, and
+// it has to prune far from the first path.
+test "the answers don't depend on the numbering when the best leaf is hard to find" {
+  set_time_limit(120s)
+  var rng = random.new(7)
+  for size in [6, 8, 10] { _ = survey(cfi(random_cubic(size, edit rng), 1), 6) }
+  for _ in 0..3 { _ = survey(random_latin_square(6, edit rng), 6) }
+  expect survey(product(shrikhande(), complete(3)), 6).1 == 192 * 6
+  expect survey(linked(rooks(4), shrikhande()), 6).1 == survey(linked(shrikhande(), rooks(4))).1
+}
+
+// Joins each node of one graph to the same node of the other.
+fn linked(a: Sketch, b: Sketch) -> Sketch {
+  var result = union([a, b])
+  for node in 0..a.colours.size { result.links.push((node, node + a.colours.size, 1)) }
+  result
+}
+
+// The nodes are `layers` rings of equal size, and turning them all is a symmetry.
+test "graphs with a built-in rotation have one form and one group" (seed: u32, is_directed: Bool) {
+  var rng = random.new(seed)
+  (layers, ring) = (1 + rng.below(3), 2 + rng.below(6))
+  var sketch = Sketch { ..plain(layers * ring, []), is_directed }
+  for _ in 0..1 + rng.below(4) {
+    (hop, colour) = (rng.below(layers), rng.below(2))
+    for layer in 0..layers {
+      (next, turn) = ((layer + hop) % layers, rng.below(ring))
+      for i in 0..ring {
+        sketch.links.push((layer * ring + i, next * ring + (i + turn) % ring, colour))
+      }
+    }
+  }
+
+  expect survey(sketch, 3).1 % ring == 0
+}
+
+test "a hard graph stops at the work limit, and says what the limit was" {
+  var rng = random.new(1)
+  graph = random_latin_square(12, edit rng).graph()
+  _ = graph.canonicalise(work_limit: 50_000) catch e {
+    expect e == :work_limit_exceeded(50_000)
+    expect "{e}" == "the search exceeded its work_limit of 50000 steps"
+    return
+  }
+
+  expect false
 }

@@ -1,0 +1,29 @@
+import ./network { RankedEdge }
+
+// Every node starts in one cell, so the graph has to be regular.
+fn pieces_of(is_directed: Bool, size: Size, steps: [Int], max_piece: Size) -> Pieces? {
+  var edges = List<RankedEdge>(), work = Budget.new(10_000)
+  for node in 0..size {
+    for step in steps {
+      edges.push(RankedEdge { from: u32(node), to: u32((node + step) % size), rank: 0 })
+    }
+  }
+
+  encoded = network.encode(is_directed, List.filled(size, u32(0)), edges)
+  split(encoded.network, Partition.new(encoded.classes), max_piece, edit work)
+}
+
+fn Pieces.sorted_nodes(self) -> List<List<u32>> {
+  List.filled_by(@size(), piece => @nodes_of(piece).sorted())
+}
+
+test "an octahedron falls into its three opposite pairs" {
+  expect pieces_of(false, 6, [1, 2], 2) is some(all)
+    and all.sorted_nodes() == [[0, 3], [1, 4], [2, 5]]
+  expect pieces_of(false, 6, [1, 2], 1) is none
+}
+
+// Dropping either kind would leave arcs without their partners.
+test "a kind that reaches exactly half of a cell is kept" {
+  expect pieces_of(true, 7, [1, 2, 4], 7) is some(all) and all.network_of(0).arcs.size == 7 * 6
+}
