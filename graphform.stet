@@ -8,6 +8,7 @@ import ./engine/network { RankedEdge }
 import ./engine/partition { Partition }
 import ./engine/solver
 import ./engine/symmetry
+import ./isomorphism { is_isomorphism, is_numbering, link, links, moved_links }
 
 pub data Edge<E: Owned> { from: Size, to: Size, colour: E }
 
@@ -19,6 +20,7 @@ pub type Graph<N: Owned, E: Owned> {
   pub readonly colours: List<N>,
   pub readonly edges: List<Edge<E>>,
 }
+  claim every edge in @edges { edge.from < @colours.size and edge.to < @colours.size }
 
 pub data NoSuchNode { node: Int }
 
@@ -65,6 +67,9 @@ pub fn Graph.relabelled<N: Owned + Copy, E: Owned + Copy + Ordered>(
   self,
   relabelling: [Int],
 ) -> Graph<N, E> fails InvalidRelabelling {
+  claim succeeds == is_numbering(relabelling, @colours.size)
+  claim if succeeds { is_isomorphism(self, relabelling, result) }
+
   @relabelled_with(relabelling, (a, b) => a < b)
 }
 
@@ -74,6 +79,9 @@ pub fn Graph.relabelled_with<N: Owned + Copy, E: Owned + Copy>(
   relabelling: [Int],
   edge_before: fn(E, E) -> Bool,
 ) -> Graph<N, E> fails InvalidRelabelling {
+  claim succeeds == is_numbering(relabelling, @colours.size)
+  claim if succeeds { is_isomorphism(self, relabelling, result) }
+
   if relabelling.size != @colours.size { fail InvalidRelabelling {} }
   originals = inverse(relabelling) else fail InvalidRelabelling {}
 
@@ -81,19 +89,35 @@ pub fn Graph.relabelled_with<N: Owned + Copy, E: Owned + Copy>(
     edge => new_edge(@is_directed, relabelling[edge.from], relabelling[edge.to], edge.colour)
   )
 
+  spec unsorted = edges
+  prove every i in 0..edges.size {
+    identical(links(@is_directed, edges)[i], moved_links(@is_directed, @edges, relabelling)[i])
+  }
+
+  prove identical(links(@is_directed, edges), moved_links(@is_directed, @edges, relabelling))
   edges.sort_with((a, b) => {
     if a.from != b.from { return a.from < b.from }
     if a.to != b.to { return a.to < b.to }
     edge_before(a.colour, b.colour)
   })
 
+  proof permutation_map(edges, unsorted, edge => link(@is_directed, edge))
   Graph { is_directed: @is_directed, colours: originals.map(node => @colours[node]), edges }
 }
 
 // Returns where each number is in the list, or none unless it has each of 0..size exactly once.
 fn inverse(numbers: [Int]) -> List<Int>? {
+  claim (result is not none) == is_numbering(numbers, numbers.size)
+  claim if result is some(places) {
+    places.size == numbers.size and every place, number in numbers { places[number] == place }
+  }
+
   var places = List.filled(numbers.size, -1)
   for place, number in numbers {
+    invariant places.size == numbers.size
+    invariant every i in 0..place { 0 <= numbers[i] < numbers.size and places[numbers[i]] == i }
+    invariant every n, at in places { at == -1 or (0 <= at < place and numbers[at] == n) }
+
     if not (0 <= number < numbers.size) or places[number] != -1 { return none }
     places[number] = place
   }
@@ -151,6 +175,9 @@ pub fn Graph.canonicalise<N: Owned + Copy + Ordered, E: Owned + Copy + Ordered>(
   self,
   work_limit: Size = default_work_limit,
 ) -> Canonical<N, E> fails Problem {
+  claim if succeeds { is_isomorphism(self, result.relabelling, result.form.graph) }
+  claim if succeeds { result.work <= work_limit }
+
   @canonicalise_with((a, b) => a < b, (a, b) => a < b, work_limit)
 }
 
@@ -163,6 +190,9 @@ pub fn Graph.canonicalise_with<N: Owned + Copy + Equal, E: Owned + Copy + Equal>
   edge_before: fn(E, E) -> Bool,
   work_limit: Size = default_work_limit,
 ) -> Canonical<N, E> fails Problem {
+  claim if succeeds { is_isomorphism(self, result.relabelling, result.form.graph) }
+  claim if succeeds { result.work <= work_limit }
+
   encoded = @encoded(node_before, edge_before)
   var budget = Budget.new(work_limit), partition = Partition.new(encoded.classes)
   solution = {

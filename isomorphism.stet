@@ -1,0 +1,53 @@
+// What it means for a renumbering to carry one graph onto another. The package's claims are written
+// in these terms. Nothing here is compiled, and it shares no code with what it judges.
+
+import ./graphform { Edge, Graph }
+
+// Whether `images` has each of the numbers 0..size exactly once.
+pub spec fn is_numbering(images: [Int], size: Int) -> Bool {
+  images.size == size and every i in 0..size {
+    0 <= images[i] < size and every j in 0..i { images[j] != images[i] }
+  }
+}
+
+// The same edge, in a shape that's the same for both ways of writing an undirected one.
+pub spec fn link<E: Owned + Copy>(is_directed: Bool, edge: Edge<E>) -> Edge<E> {
+  if not is_directed and edge.to < edge.from {
+    Edge { ..edge, from: edge.to, to: edge.from }
+  } else {
+    edge
+  }
+}
+
+// The default is never used for a numbering and a node that's in it.
+pub spec fn image(images: [Int], node: Int) -> Size { Size.of(images.get(node) else 0) else 0 }
+
+pub spec fn moved<E: Owned + Copy>(edge: Edge<E>, images: [Int]) -> Edge<E> {
+  Edge { ..edge, from: image(images, edge.from), to: image(images, edge.to) }
+}
+
+pub spec fn links<E: Owned + Copy>(is_directed: Bool, edges: [Edge<E>]) -> [Edge<E>] {
+  edges.map(edge => link(is_directed, edge))
+}
+
+pub spec fn moved_links<E: Owned + Copy>(
+  is_directed: Bool,
+  edges: [Edge<E>],
+  images: [Int],
+) -> [Edge<E>] {
+  edges.map(edge => link(is_directed, moved(edge, images)))
+}
+
+// Whether renumbering each node of `a` as `images[node]` gives `b`, with every colour, direction
+// and parallel edge, but with the edges in any order.
+pub spec fn is_isomorphism<N: Owned + Copy, E: Owned + Copy>(
+  a: Graph<N, E>,
+  images: [Int],
+  b: Graph<N, E>,
+) -> Bool {
+  a.is_directed == b.is_directed
+    and a.colours.size == b.colours.size
+    and is_numbering(images, a.colours.size)
+    and (every node in 0..images.size { identical(b.colours[images[node]], a.colours[node]) })
+    and is_permutation(links(b.is_directed, b.edges), moved_links(a.is_directed, a.edges, images))
+}

@@ -1,0 +1,69 @@
+// Laws about several calls. This file is only here for its proofs, and users can't import it.
+
+import ./graphform { Edge, Graph }
+import ./isomorphism { is_isomorphism, is_numbering, link, links, moved_links }
+
+// Graphs that aren't isomorphic never share a form. It's stated for Int colours.
+pub fn equal_forms_are_isomorphic(a: Graph<Int, Int>, b: Graph<Int, Int>) -> ProofOnly<Bool> {
+  claim if succeeds { result }
+
+  of_a = a.canonicalise()
+  of_b = b.canonicalise()
+  proof if of_a.form == of_b.form {
+    through_shared_form(a, of_a.relabelling, b, of_b.relabelling, of_a.form.graph)
+  }
+
+  proof_only(
+    of_a.form != of_b.form
+      or is_isomorphism(a, there_and_back(of_a.relabelling, of_b.relabelling), b)
+  )
+}
+
+// The node that `images` carries to this one.
+spec fn origin(images: [Int], node: Int) -> Size { Size.of(images.find(node) else 0) else 0 }
+
+// Follows one relabelling, and then undoes the other.
+spec fn there_and_back(there: [Int], back: [Int]) -> [Int] {
+  there.map(node => Int(origin(back, node)))
+}
+
+proof fn origin_undoes(images: [Int]) {
+  require is_numbering(images, images.size), images.size <= 1 << 56
+  claim every node in 0..images.size {
+    0 <= origin(images, node) < images.size
+      and images[origin(images, node)] == node
+      and origin(images, images[node]) == node
+  }
+
+  pigeonhole_in_range(images, node => node, 0, images.size)
+}
+
+proof fn through_shared_form(
+  a: Graph<Int, Int>,
+  p: [Int],
+  b: Graph<Int, Int>,
+  q: [Int],
+  form: Graph<Int, Int>,
+) {
+  require is_isomorphism(a, p, form), is_isomorphism(b, q, form)
+  claim is_isomorphism(a, there_and_back(p, q), b)
+
+  d = a.is_directed
+  r = there_and_back(p, q)
+  origin_undoes(q)
+  prove is_numbering(r, r.size)
+  prove every node in 0..r.size { b.colours[r[node]] == a.colours[node] }
+
+  (from_a, from_b) = (moved_links(d, a.edges, p), moved_links(d, b.edges, q))
+  permutation_transitive(from_b, links(d, form.edges), from_a)
+  permutation_map(from_b, from_a, edge => undone(d, q, edge))
+  prove every i in 0..from_b.size { undone(d, q, from_b[i]) == links(d, b.edges)[i] }
+  prove every i in 0..from_a.size { undone(d, q, from_a[i]) == moved_links(d, a.edges, r)[i] }
+  prove from_b.map(edge => undone(d, q, edge)) == links(d, b.edges)
+  prove from_a.map(edge => undone(d, q, edge)) == moved_links(d, a.edges, r)
+}
+
+spec fn undone(is_directed: Bool, images: [Int], edge: Edge<Int>) -> Edge<Int> {
+  (from, to) = (origin(images, edge.from), origin(images, edge.to))
+  link(is_directed, Edge { ..edge, from, to })
+}
