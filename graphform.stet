@@ -89,11 +89,6 @@ pub fn Graph.relabelled_with<N: Owned + Copy, E: Owned + Copy>(
     edge => new_edge(@is_directed, relabelling[edge.from], relabelling[edge.to], edge.colour)
   )
 
-  spec unsorted = edges
-  prove every i in 0..edges.size {
-    identical(links(@is_directed, edges)[i], moved_links(@is_directed, @edges, relabelling)[i])
-  }
-
   prove identical(links(@is_directed, edges), moved_links(@is_directed, @edges, relabelling))
   edges.sort_with((a, b) => {
     if a.from != b.from { return a.from < b.from }
@@ -101,7 +96,6 @@ pub fn Graph.relabelled_with<N: Owned + Copy, E: Owned + Copy>(
     edge_before(a.colour, b.colour)
   })
 
-  proof permutation_map(edges, unsorted, edge => link(@is_directed, edge))
   Graph { is_directed: @is_directed, colours: originals.map(node => @colours[node]), edges }
 }
 
@@ -114,10 +108,6 @@ fn inverse(numbers: [Int]) -> List<Int>? {
 
   var places = List.filled(numbers.size, -1)
   for place, number in numbers {
-    invariant places.size == numbers.size
-    invariant every i in 0..place { 0 <= numbers[i] < numbers.size and places[numbers[i]] == i }
-    invariant every n, at in places { at == -1 or (0 <= at < place and numbers[at] == n) }
-
     if not (0 <= number < numbers.size) or places[number] != -1 { return none }
     places[number] = place
   }

@@ -38,6 +38,7 @@ proof fn origin_undoes(images: [Int]) {
   pigeonhole_in_range(images, node => node, 0, images.size)
 }
 
+// Undoing q turns the form's edges into b's, and so turns a's relabelled edges into b's too.
 proof fn through_shared_form(
   a: Graph<Int, Int>,
   p: [Int],
@@ -51,8 +52,6 @@ proof fn through_shared_form(
   d = a.is_directed
   r = there_and_back(p, q)
   origin_undoes(q)
-  prove is_numbering(r, r.size)
-  prove every node in 0..r.size { b.colours[r[node]] == a.colours[node] }
 
   (from_a, from_b) = (moved_links(d, a.edges, p), moved_links(d, b.edges, q))
   permutation_transitive(from_b, links(d, form.edges), from_a)
