@@ -8,7 +8,7 @@ import ./families {
   star, switched_triangular, union,
 }
 import ./group_order { group_order }
-import ./model { Sketch, identity, sketch_of }
+import ./model { Sketch, identity, pairs, sketch_of }
 
 // Checks that several numberings agree and that their generators are symmetries. Returns the form,
 // and the order of the group that they generate.
@@ -174,7 +174,13 @@ test "graphs with a built-in rotation have one form and one group" (seed: u32, i
     }
   }
 
-  expect survey(sketch, 3).1 % ring == 0
+  (_, order) = survey(sketch, 3)
+  expect order % ring == 0
+
+  // Adding an edge of a new colour between every pair changes no symmetry, but makes the graph
+  // dense.
+  extra = pairs(layers * ring, (a, b) => is_directed or a < b).map(((a, b, _)) => (a, b, 9))
+  expect survey(Sketch { ..sketch, links: sketch.links + extra }, 2).1 == order
 }
 
 test "a hard graph stops at the work limit, and says what the limit was" {
