@@ -21,6 +21,7 @@ pub type Graph<N: Owned, E: Owned> {
   pub readonly edges: List<Edge<E>>,
 }
   claim every edge in @edges { edge.from < @colours.size and edge.to < @colours.size }
+  claim @is_directed or every edge in @edges { edge.from <= edge.to }
 
 pub data NoSuchNode { node: Int }
 
@@ -36,18 +37,46 @@ InvalidRelabelling is Shown {
   }
 }
 
-pub fn Graph.undirected() -> Graph<N, E> { Graph { is_directed: false, colours: [], edges: [] } }
+pub fn Graph.undirected() -> Graph<N, E> {
+  claim not result.is_directed and result.colours.is_empty() and result.edges.is_empty()
 
-pub fn Graph.directed() -> Graph<N, E> { Graph { is_directed: true, colours: [], edges: [] } }
+  Graph { is_directed: false, colours: [], edges: [] }
+}
+
+pub fn Graph.directed() -> Graph<N, E> {
+  claim result.is_directed and result.colours.is_empty() and result.edges.is_empty()
+
+  Graph { is_directed: true, colours: [], edges: [] }
+}
 
 // Adds a node, and returns its number.
 pub fn Graph.add_node(edit self, take colour: N) -> Size {
+  claim result == old @colours.size and identical(@colours, old @colours + [colour])
+  claim @is_directed == old @is_directed and identical(@edges, old @edges)
+
   @colours.push(colour)
   @colours.size - 1
 }
 
 // Adds an edge. It may be a loop, or run parallel to an earlier edge.
 pub fn Graph.add_edge(edit self, from: Int, to: Int, take colour: E) fails NoSuchNode {
+  claim succeeds == (0 <= from < @colours.size and 0 <= to < @colours.size)
+  claim if fails NoSuchNode { node } {
+    (node == from or node == to) and not (0 <= node < @colours.size)
+  }
+
+  claim if fails { identical(self, old self) }
+  claim @is_directed == old @is_directed and identical(@colours, old @colours)
+
+  spec is_turned = not (old @is_directed) and to < from
+  claim if succeeds and not is_turned {
+    identical(@edges, old @edges + [Edge { from, to, colour }])
+  }
+
+  claim if succeeds and is_turned {
+    identical(@edges, old @edges + [Edge { from: to, to: from, colour }])
+  }
+
   if not (0 <= from < @colours.size) { fail NoSuchNode { node: from } }
   if not (0 <= to < @colours.size) { fail NoSuchNode { node: to } }
   @edges.push(new_edge(@is_directed, from, to, colour))

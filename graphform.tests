@@ -42,3 +42,12 @@ test "a relabelling has to list each node once" {
     expect three_nodes(Graph.directed()).relabelled(relabelling) fails InvalidRelabelling {}
   }
 }
+
+test "each failure says what was wrong" {
+  expect "{NoSuchNode { node: -1 }}" == "the graph has no node -1"
+  expect "{InvalidRelabelling {}}"
+    == "a relabelling must list each of the graph's nodes exactly once"
+  expect "{Problem.unordered_node_colours}" == "the ordering ties node colours that aren't equal"
+  expect "{Problem.unordered_edge_colours}" == "the ordering ties edge colours that aren't equal"
+  expect "{Problem.too_large}" == "a graph can have at most 1073741824 nodes, and as many edges"
+}
