@@ -8,7 +8,9 @@ import ./engine/network { RankedEdge }
 import ./engine/partition { Partition }
 import ./engine/solver
 import ./engine/symmetry
-import ./isomorphism { is_isomorphism, is_numbering, link, links, moved_links }
+import ./isomorphism {
+  is_in_order, is_isomorphism, is_numbering, links, moved_links, orders_colours,
+}
 
 pub data Edge<E: Owned> { from: Size, to: Size, colour: E }
 
@@ -98,6 +100,7 @@ pub fn Graph.relabelled<N: Owned + Copy, E: Owned + Copy + Ordered>(
 ) -> Graph<N, E> fails InvalidRelabelling {
   claim succeeds == is_numbering(relabelling, @colours.size)
   claim if succeeds { is_isomorphism(self, relabelling, result) }
+  claim if succeeds { is_in_order(result.edges, (a, b) => a < b) }
 
   @relabelled_with(relabelling, (a, b) => a < b)
 }
@@ -110,6 +113,9 @@ pub fn Graph.relabelled_with<N: Owned + Copy, E: Owned + Copy>(
 ) -> Graph<N, E> fails InvalidRelabelling {
   claim succeeds == is_numbering(relabelling, @colours.size)
   claim if succeeds { is_isomorphism(self, relabelling, result) }
+  claim if succeeds and orders_colours(@edges, edge_before) {
+    is_in_order(result.edges, edge_before)
+  }
 
   if relabelling.size != @colours.size { fail InvalidRelabelling {} }
   originals = inverse(relabelling) else fail InvalidRelabelling {}
@@ -195,6 +201,7 @@ pub fn Graph.canonicalise<N: Owned + Copy + Ordered, E: Owned + Copy + Ordered>(
   work_limit: Size = default_work_limit,
 ) -> Canonical<N, E> fails Problem {
   claim if succeeds { is_isomorphism(self, result.relabelling, result.form.graph) }
+  claim if succeeds { is_in_order(result.form.graph.edges, (a, b) => a < b) }
   claim if succeeds { result.work <= work_limit }
 
   @canonicalise_with((a, b) => a < b, (a, b) => a < b, work_limit)
@@ -210,6 +217,10 @@ pub fn Graph.canonicalise_with<N: Owned + Copy + Equal, E: Owned + Copy + Equal>
   work_limit: Size = default_work_limit,
 ) -> Canonical<N, E> fails Problem {
   claim if succeeds { is_isomorphism(self, result.relabelling, result.form.graph) }
+  claim if succeeds and orders_colours(@edges, edge_before) {
+    is_in_order(result.form.graph.edges, edge_before)
+  }
+
   claim if succeeds { result.work <= work_limit }
 
   encoded = @encoded(node_before, edge_before)

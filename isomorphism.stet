@@ -51,3 +51,19 @@ pub spec fn is_isomorphism<N: Owned + Copy, E: Owned + Copy>(
     and (every node in 0..images.size { identical(b.colours[images[node]], a.colours[node]) })
     and is_permutation(links(b.is_directed, b.edges), moved_links(a.is_directed, a.edges, images))
 }
+
+// Whether `before` is a total order on the colours that these edges have, apart from ties.
+pub spec fn orders_colours<E: Owned + Copy>(edges: [Edge<E>], before: fn(E, E) -> Bool) -> Bool {
+  is_strict_weak_order(edges, (a, b) => before(a.colour, b.colour))
+}
+
+// Whether the edges are sorted by `from`, then by `to`, and then by colour.
+pub spec fn is_in_order<E: Owned + Copy>(edges: [Edge<E>], before: fn(E, E) -> Bool) -> Bool {
+  every later in 0..edges.size {
+    every earlier in 0..later {
+      (a, b) = (edges[earlier], edges[later])
+      (a.from, a.to) < (b.from, b.to)
+        or (a.from == b.from and a.to == b.to and not before(b.colour, a.colour))
+    }
+  }
+}

@@ -1,7 +1,7 @@
 // Laws about several calls. This file is only here for its proofs, and users can't import it.
 
 import ./graphform { Edge, Graph }
-import ./isomorphism { is_isomorphism, is_numbering, link, links, moved_links }
+import ./isomorphism { is_in_order, is_isomorphism, is_numbering, link, links, moved, moved_links }
 
 // Graphs that aren't isomorphic never share a form. It's stated for Int colours.
 pub fn equal_forms_are_isomorphic(a: Graph<Int, Int>, b: Graph<Int, Int>) -> ProofOnly<Bool> {
@@ -16,6 +16,57 @@ pub fn equal_forms_are_isomorphic(a: Graph<Int, Int>, b: Graph<Int, Int>) -> Pro
   proof_only(
     of_a.form != of_b.form
       or is_isomorphism(a, there_and_back(of_a.relabelling, of_b.relabelling), b)
+  )
+}
+
+// Applying the returned relabelling is never refused, and gives the form, with its edges in the
+// same order.
+pub fn relabelling_gives_the_form(graph: Graph<Int, Int>) -> Bool {
+  claim if succeeds { result }
+
+  found = graph.canonicalise()
+  relabelled = graph.relabelled(found.relabelling) catch _ { return false }
+  proof only_one_image(graph, found.relabelling, relabelled, found.form.graph)
+  relabelled == found.form.graph
+}
+
+// The order in which a graph's edges were added doesn't show once it's relabelled.
+pub fn edge_order_is_ignored(a: Graph<Int, Int>, b: Graph<Int, Int>, images: [Int]) -> Bool {
+  proved require a.is_directed == b.is_directed, a.colours == b.colours
+  proved require is_permutation(a.edges, b.edges)
+  claim if succeeds { result }
+
+  (of_a, of_b) = (a.relabelled(images), b.relabelled(images))
+  spec d = a.is_directed
+  spec from_a = moved_links(d, a.edges, images)
+  spec from_b = moved_links(d, b.edges, images)
+  proof permutation_map(b.edges, a.edges, edge => link(d, moved(edge, images)))
+  proof permutation_transitive(links(d, of_b.edges), from_b, from_a)
+  proof only_one_image(a, images, of_a, of_b)
+  of_a == of_b
+}
+
+// A relabelling carries a graph onto just one graph whose edges are sorted.
+proof fn only_one_image(
+  graph: Graph<Int, Int>,
+  images: [Int],
+  a: Graph<Int, Int>,
+  b: Graph<Int, Int>,
+) {
+  require is_isomorphism(graph, images, a), is_in_order(a.edges, (x, y) => x < y)
+  require is_isomorphism(graph, images, b), is_in_order(b.edges, (x, y) => x < y)
+  claim a == b
+
+  d = graph.is_directed
+  origin_undoes(images)
+  prove every node in 0..images.size { a.colours[node] == graph.colours[origin(images, node)] }
+  prove every node in 0..images.size { b.colours[node] == graph.colours[origin(images, node)] }
+  prove links(d, a.edges) == a.edges and links(d, b.edges) == b.edges
+  permutation_transitive(a.edges, moved_links(d, graph.edges, images), b.edges)
+  permutation_sorted(
+    a.edges,
+    b.edges,
+    (x, y) => (x.from, x.to, x.colour) < (y.from, y.to, y.colour),
   )
 }
 
