@@ -2,6 +2,7 @@
 
 import graphform { Form }
 import random
+import ./backtracking { Backtracker }
 import ./families {
   binary_tree, cfi, complement, complete, corona, cycle, hypercube, latin_square, paley, plain,
   product, projective_plane, random_cubic, random_latin_square, random_regular, rooks, shrikhande,
@@ -10,8 +11,8 @@ import ./families {
 import ./group_order { group_order }
 import ./model { Sketch, identity, pairs, sketch_of }
 
-// Checks that several numberings agree and that their generators are symmetries. Returns the form,
-// and the order of the group that they generate.
+// Checks that several numberings agree, and that their generators are symmetries and have the
+// orbits that are returned. Returns the form, and the order of the group that they generate.
 fn survey(sketch: Sketch, numberings: Size = 4) -> (Form<Int, Int>, i128) {
   size = sketch.colours.size
   var rng = random.new(size), answers = Set<(Form<Int, Int>, i128)>()
@@ -27,11 +28,24 @@ fn survey(sketch: Sketch, numberings: Size = 4) -> (Form<Int, Int>, i128) {
       expect shuffled.moved(images) == shuffled.moved(identity(size))
     }
 
+    expect found.orbits == smallest_reachable(generators, size)
     answers.add((found.form, group_order(generators, size)))
   }
 
   expect answers.size == 1
   answers.keys()[0]
+}
+
+fn smallest_reachable(generators: [List<Int>], size: Size) -> List<Int> {
+  var smallest = identity(size)
+  loop {
+    lower = identity(size).map(
+      node => min(smallest[node], generators.map(images => smallest[images[node]]).min() else node)
+    )
+
+    if lower == smallest { return smallest }
+    smallest = lower
+  }
 }
 
 fn order_of(sketch: Sketch) -> i128 { survey(sketch).1 }
@@ -193,4 +207,24 @@ test "a hard graph stops at the work limit, and says what the limit was" {
   }
 
   expect false
+}
+
+test "orbits and groups agree with backtracking where look-alike nodes aren't equivalent" {
+  set_time_limit(120s)
+  var rng = random.new(3)
+  for sketch in [
+    switched_triangular([(0, 1), (2, 3), (4, 5), (6, 7)]),
+    switched_triangular([(0, 1), (1, 2), (2, 3), (3, 4), (4, 5), (5, 6), (6, 7), (0, 7)]),
+    union([rooks(4), shrikhande()]),
+    linked(rooks(4), shrikhande()),
+    union([cycle(3), cycle(6), cycle(3), cycle(4), cycle(4)]),
+    binary_tree(40),
+    cfi(product(cycle(3), complete(2)), 1),
+    random_latin_square(6, edit rng),
+  ] {
+    shuffled = sketch.shuffled(edit rng)
+    backtracker = Backtracker.new(shuffled)
+    expect shuffled.graph().canonicalise().orbits == backtracker.orbits()
+    expect order_of(shuffled) == backtracker.symmetry_count()
+  }
 }
