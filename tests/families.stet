@@ -40,6 +40,13 @@ pub fn corona(base: Sketch, ornament: Sketch) -> Sketch {
   result
 }
 
+// Joins each node of one graph to the same node of the other.
+pub fn linked(a: Sketch, b: Sketch) -> Sketch {
+  var result = union([a, b])
+  for node in 0..a.colours.size { result.links.push((node, node + a.colours.size, 1)) }
+  result
+}
+
 pub fn complement(sketch: Sketch) -> Sketch {
   joined = Set.of(sketch.links.map(((from, to, _)) => (min(from, to), max(from, to))))
   by_rule(sketch.colours.size, (a, b) => not joined.has((a, b)))

@@ -1,52 +1,15 @@
 // Graphs that are too large for the model, and that refinement alone can't sort out.
 
-import graphform { Form }
+import graphform
 import random
 import ./backtracking { Backtracker }
 import ./families {
-  binary_tree, cfi, complement, complete, corona, cycle, hypercube, latin_square, paley, plain,
-  product, projective_plane, random_cubic, random_latin_square, random_regular, rooks, shrikhande,
-  star, switched_triangular, union,
+  binary_tree, cfi, complement, complete, corona, cycle, hypercube, latin_square, linked, paley,
+  plain, product, projective_plane, random_cubic, random_latin_square, random_regular, rooks,
+  shrikhande, star, switched_triangular, union,
 }
-import ./group_order { group_order }
-import ./model { Sketch, identity, pairs, sketch_of }
-
-// Checks that several numberings agree, and that their generators are symmetries and have the
-// orbits that are returned. Returns the form, and the order of the group that they generate.
-fn survey(sketch: Sketch, numberings: Size = 4) -> (Form<Int, Int>, i128) {
-  size = sketch.colours.size
-  var rng = random.new(size), answers = Set<(Form<Int, Int>, i128)>()
-  for _ in 0..numberings {
-    shuffled = sketch.shuffled(edit rng)
-    found = shuffled.graph().canonicalise()
-    expect sketch_of(found.form.graph) == shuffled.moved(found.relabelling)
-
-    generators =
-      found.generators.map(generator => identity(size).map(node => generator.image(node)))
-    for images in generators {
-      expect images.sorted() == identity(size)
-      expect shuffled.moved(images) == shuffled.moved(identity(size))
-    }
-
-    expect found.orbits == smallest_reachable(generators, size)
-    answers.add((found.form, group_order(generators, size)))
-  }
-
-  expect answers.size == 1
-  answers.keys()[0]
-}
-
-fn smallest_reachable(generators: [List<Int>], size: Size) -> List<Int> {
-  var smallest = identity(size)
-  loop {
-    lower = identity(size).map(
-      node => min(smallest[node], generators.map(images => smallest[images[node]]).min() else node)
-    )
-
-    if lower == smallest { return smallest }
-    smallest = lower
-  }
-}
+import ./model { Sketch, pairs }
+import ./survey { survey }
 
 fn order_of(sketch: Sketch) -> i128 { survey(sketch).1 }
 
@@ -164,13 +127,6 @@ test "the answers don't depend on the numbering when the best leaf is hard to fi
   for _ in 0..3 { _ = survey(random_latin_square(6, edit rng), 6) }
   expect survey(product(shrikhande(), complete(3)), 6).1 == 192 * 6
   expect survey(linked(rooks(4), shrikhande()), 6).1 == survey(linked(shrikhande(), rooks(4))).1
-}
-
-// Joins each node of one graph to the same node of the other.
-fn linked(a: Sketch, b: Sketch) -> Sketch {
-  var result = union([a, b])
-  for node in 0..a.colours.size { result.links.push((node, node + a.colours.size, 1)) }
-  result
 }
 
 // The nodes are `layers` rings of equal size, and turning them all is a symmetry.

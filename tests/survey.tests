@@ -1,0 +1,43 @@
+// The checks that need no right answer, for graphs of any size.
+
+import graphform { Form }
+import random
+import ./group_order { group_order }
+import ./model { Sketch, identity, sketch_of }
+
+// Checks that several numberings agree, and that their generators are symmetries and have the
+// orbits that are returned. Returns the form, and the order of the group that they generate.
+pub fn survey(sketch: Sketch, numberings: Size = 4) -> (Form<Int, Int>, i128) {
+  size = sketch.colours.size
+  var rng = random.new(size), answers = Set<(Form<Int, Int>, i128)>()
+  for _ in 0..numberings {
+    shuffled = sketch.shuffled(edit rng)
+    found = shuffled.graph().canonicalise()
+    expect sketch_of(found.form.graph) == shuffled.moved(found.relabelling)
+
+    generators =
+      found.generators.map(generator => identity(size).map(node => generator.image(node)))
+    for images in generators {
+      expect images.sorted() == identity(size)
+      expect shuffled.moved(images) == shuffled.moved(identity(size))
+    }
+
+    expect found.orbits == smallest_reachable(generators, size)
+    answers.add((found.form, group_order(generators, size)))
+  }
+
+  expect answers.size == 1
+  answers.keys()[0]
+}
+
+fn smallest_reachable(generators: [List<Int>], size: Size) -> List<Int> {
+  var smallest = identity(size)
+  loop {
+    lower = identity(size).map(
+      node => min(smallest[node], generators.map(images => smallest[images[node]]).min() else node)
+    )
+
+    if lower == smallest { return smallest }
+    smallest = lower
+  }
+}
