@@ -4,6 +4,7 @@ pub module
 
 import ./engine/budget { Budget }
 import ./engine/colours { ranks }
+import ./engine/ends { Ends }
 import ./engine/network { RankedEdge }
 import ./engine/partition { Partition }
 import ./engine/solver
@@ -263,5 +264,5 @@ fn Graph.encoded<N: Owned + Equal, E: Owned + Equal>(
     rank: edge_ranks[i],
   })
 
-  network.encode(@is_directed, node_ranks, edges)
+  network.encode(node_ranks, Ends.new(@is_directed, @colours.size, edges))
 }

@@ -1,6 +1,8 @@
 // The form of graph that the search works on. It has no loops, and all the edges between two nodes
 // are merged into one arc in each direction. An arc's kind stands for their colours and directions.
 
+import ./ends { Ends }
+
 pub data Arc { target: u32, kind: u32 }
 
 // The arcs of each node are `arcs[starts[node]..starts[node + 1]]`. Every arc has a partner that
@@ -34,9 +36,8 @@ pub data RankedEdge { from: u32, to: u32, rank: u32 }
 // nor kinds depend on how the nodes are numbered.
 pub data Encoded { network: Network, classes: List<Int> }
 
-pub fn encode(is_directed: Bool, node_ranks: [u32], edges: [RankedEdge]) -> Encoded {
-  var ends = edge_ends(is_directed, node_ranks.size, edges)
-  var network = merge_parallel(edit ends)
+pub fn encode(node_ranks: [u32], ends: Ends) -> Encoded {
+  network = merge_parallel(ends)
 
   var result = Encoded { network: Network.new(), classes: [] }, row = List<Arc>()
   for node, rank in node_ranks {
@@ -53,37 +54,14 @@ pub fn encode(is_directed: Bool, node_ranks: [u32], edges: [RankedEdge]) -> Enco
   result
 }
 
-// Returns an arc for each end of each edge. Its kind is twice the edge's rank, plus 1 at the head
-// of a directed edge.
-fn edge_ends(is_directed: Bool, size: Size, edges: [RankedEdge]) -> Network {
-  var starts = List.filled(size + 1, u32(0))
-  for edge in edges {
-    starts[edge.from] += 1
-    starts[edge.to] += 1
-  }
-
-  // Each row is filled from its end, which leaves `starts` at the beginnings.
-  for node in 0..size { starts[node + 1] += starts[node] }
-  var arcs = List.filled(2 * edges.size, Arc { target: 0, kind: 0 })
-  for edge in edges {
-    starts[edge.from] -= 1
-    arcs[starts[edge.from]] = Arc { target: edge.to, kind: 2 * edge.rank }
-    starts[edge.to] -= 1
-    arcs[starts[edge.to]] = Arc { target: edge.from, kind: 2 * edge.rank + u32(is_directed) }
-  }
-
-  Network { starts, arcs }
-}
-
 // Replaces each bundle of arcs that have the same ends by one arc, whose kind stands for the
 // bundle.
-fn merge_parallel(edit ends: Network) -> Network {
+fn merge_parallel(ends: Ends) -> Network {
   first_free_kind = (ends.arcs.max_by(arc => arc.kind)?.kind else 0) + 1
   var merged = Network.new(), row = List<Arc>()
   var bundles = Map<List<u32>, u32>(), bundle = List<u32>()
   for node in 0..ends.size() {
-    edit arcs = ends.arcs[ends.starts[node]..ends.starts[node + 1]]
-    arcs.sort_by_int(arc => (Int(arc.target) << 32) + arc.kind)
+    arcs = ends.at(node)
     row.clear()
     for i, arc in arcs {
       bundle.push(arc.kind)

@@ -1,7 +1,8 @@
 type Small = u32 where it < 3
 
 fn encode_triples(is_directed: Bool, triples: [(Small, Small, Small)]) -> Encoded {
-  encode(is_directed, [0, 0, 0], triples.map(((from, to, rank)) => RankedEdge { from, to, rank }))
+  edges = triples.map(((from, to, rank)) => RankedEdge { from, to, rank })
+  encode([0, 0, 0], Ends.new(is_directed, 3, edges))
 }
 
 fn kind(network: Network, from: Int, to: Int) -> u32? {

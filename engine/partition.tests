@@ -1,3 +1,4 @@
+import ./ends { Ends }
 import ./network { RankedEdge }
 
 const size = 9
@@ -7,7 +8,7 @@ type Link { from: Member, to: Member, is_red: Bool }
 
 fn network_of(is_directed: Bool, links: [Link]) -> Network {
   edges = links.map(link => RankedEdge { from: link.from, to: link.to, rank: u32(link.is_red) })
-  network.encode(is_directed, List.filled(size, u32(0)), edges).network
+  network.encode(List.filled(size, u32(0)), Ends.new(is_directed, size, edges)).network
 }
 
 fn refined(arcs: Network) -> Partition {

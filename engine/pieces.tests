@@ -1,3 +1,4 @@
+import ./ends { Ends }
 import ./network { RankedEdge }
 
 // Every node starts in one cell, so the graph has to be regular.
@@ -9,7 +10,7 @@ fn pieces_of(is_directed: Bool, size: Size, steps: [Int], max_piece: Size) -> Pi
     }
   }
 
-  encoded = network.encode(is_directed, List.filled(size, u32(0)), edges)
+  encoded = network.encode(List.filled(size, u32(0)), Ends.new(is_directed, size, edges))
   split(encoded.network, Partition.new(encoded.classes), max_piece, edit work)
 }
 

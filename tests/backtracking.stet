@@ -61,6 +61,7 @@ fn Backtracker.can_carry(self, choices: Choices, node: Int, image: Int) -> Bool 
   )
 }
 
+// allow(may-not-terminate): each call has fewer nodes waiting.
 fn Backtracker.can_finish(self, choices: Choices, waiting: [Int]) -> Bool {
   node = waiting.min_by(other => choices[other].size) else return true
   rest = waiting.filter(other => other != node)
