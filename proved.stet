@@ -37,11 +37,6 @@ pub fn edge_order_is_ignored(a: Graph<Int, Int>, b: Graph<Int, Int>, images: [In
   claim if succeeds { result }
 
   (of_a, of_b) = (a.relabelled(images), b.relabelled(images))
-  spec d = a.is_directed
-  spec from_a = moved_links(d, a.edges, images)
-  spec from_b = moved_links(d, b.edges, images)
-  proof permutation_map(b.edges, a.edges, edge => link(d, moved(edge, images)))
-  proof permutation_transitive(links(d, of_b.edges), from_b, from_a)
   proof only_one_image(a, images, of_a, of_b)
   of_a == of_b
 }
@@ -59,10 +54,7 @@ proof fn only_one_image(
 
   d = graph.is_directed
   origin_undoes(images)
-  prove every node in 0..images.size { a.colours[node] == graph.colours[origin(images, node)] }
-  prove every node in 0..images.size { b.colours[node] == graph.colours[origin(images, node)] }
   prove links(d, a.edges) == a.edges and links(d, b.edges) == b.edges
-  permutation_transitive(a.edges, moved_links(d, graph.edges, images), b.edges)
   permutation_sorted(
     a.edges,
     b.edges,

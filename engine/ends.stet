@@ -60,14 +60,6 @@ pub fn Ends.new(is_directed: Bool, size: Size, edges: [RankedEdge]) -> Ends {
     prove is_permutation(ends.row(node), earlier.row(node))
   }
 
-  prove every node in 0..size {
-    every arc: Arc {
-      ends.row(node).count_of(arc) == before.row(node).count_of(arc)
-    }
-  } by {
-    permutation_count_of(ends.row(node), before.row(node), arc)
-  }
-
   ends
 }
 
@@ -135,7 +127,6 @@ fn row_ends(size: Size, edges: [RankedEdge]) -> List<u32> {
 
   var counts = List.filled(size + 1, u32(0))
   for i, edge in edges {
-    invariant counts.size == size + 1
     invariant every node in 0..size + 1 { counts[node] == degree(edges[..i], node) }
 
     counts[edge.from] += 1
@@ -143,12 +134,8 @@ fn row_ends(size: Size, edges: [RankedEdge]) -> List<u32> {
   }
 
   for node in 0..size {
-    invariant counts.size == size + 1 and counts[0] == degree(edges, 0)
     invariant every later in node + 1..size + 1 { counts[later] == degree(edges, later) }
     invariant every done in 0..node { counts[done + 1] == counts[done] + degree(edges, done + 1) }
-    invariant every later in 0..node + 1 {
-      every done in 0..later { counts[done] <= counts[later] - degree(edges, later) }
-    }
 
     counts[node + 1] += counts[node]
   }
@@ -181,14 +168,6 @@ inline fn prepend(
 
   starts[node] -= 1
   arcs[starts[node]] = new
-  prove every row in 0..starts.size {
-    row == node
-      or between(arcs, starts[row], limits[row])
-        == between(old arcs, (old starts)[row], limits[row])
-  }
-
-  prove between(arcs, starts[node], limits[node])
-    == [new] + between(old arcs, (old starts)[node], limits[node])
 }
 
 // The items `from..to`, as far as there are any.
