@@ -14,8 +14,6 @@ pub fn Ends.at(self, node: Int) -> [Arc] {
   @arcs[@starts[node]..@starts[node + 1]]
 }
 
-pub fn sort_arcs(edit arcs: [Arc]) { arcs.sort_by_int(arc => (Int(arc.target) << 32) + arc.kind) }
-
 // What `at` returns, for claims. It's empty where `at` would panic.
 pub spec fn Ends.row(self, node: Int) -> [Arc] {
   if 0 <= node < @starts.size - 1 { between(@arcs, @starts[node], @starts[node + 1]) } else { [] }
@@ -51,7 +49,6 @@ pub fn Ends.new(is_directed: Bool, size: Size, edges: [RankedEdge]) -> Ends {
   var ends = unsorted(is_directed, size, edges)
   spec before = ends
   for node in 0..size {
-    invariant ends.starts == before.starts and ends.arcs.size == before.arcs.size
     invariant every other in 0..size { is_permutation(ends.row(other), before.row(other)) }
 
     spec earlier = ends
@@ -62,6 +59,8 @@ pub fn Ends.new(is_directed: Bool, size: Size, edges: [RankedEdge]) -> Ends {
 
   ends
 }
+
+fn sort_arcs(edit arcs: [Arc]) { arcs.sort_by_int(arc => (Int(arc.target) << 32) + arc.kind) }
 
 // A counting sort. Each row is filled from its end, which leaves `starts` at the beginnings.
 fn unsorted(is_directed: Bool, size: Size, edges: [RankedEdge]) -> Ends {

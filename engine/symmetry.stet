@@ -7,13 +7,26 @@ pub data Move { from: Size, to: Size }
 // A permutation of a graph's nodes. `moves` has only the nodes that it moves, in ascending order,
 // since a large graph can have as many generators as nodes, each of which moves only a few.
 pub type Symmetry { pub readonly moves: List<Move> }
+  claim @moves.sorted((a, b) => a.from < b.from)
 
 Symmetry is Equal
 
 // The node that this one is carried to.
 pub fn Symmetry.image(self, node: Int) -> Int {
+  claim result == @destination(node)
+
   at = @moves.partition_point(move => move.from < node)
   if @moves.get(at) is some(move) and move.from == node { move.to } else { node }
+}
+
+// What `image` returns, for claims.
+pub spec fn Symmetry.destination(self, node: Int) -> Int {
+  if @moves.find_where(move => move.from == node) is some(at) { @moves[at].to } else { node }
+}
+
+// The image of each of a graph's nodes, which is how a relabelling is written.
+pub spec fn Symmetry.images(self, size: Int) -> [Int] {
+  range_list(0, size).map(node => @destination(node))
 }
 
 // The symmetry that carries each node of one order to the node in the same place in the other.
@@ -57,4 +70,11 @@ pub fn orbits_of(generators: [Symmetry], size: Size) -> List<Int> {
   var orbits = UnionFind.new()
   for generator in generators { _ = join_orbits(edit orbits, generator) }
   List.filled_by(size, node => Int(orbits.find(node)))
+}
+
+// Whether the moves are in ascending order with no node twice, are all within the graph, and all
+// go somewhere.
+pub spec fn Symmetry.is_tidy(self, size: Int) -> Bool {
+  @moves.strictly_sorted((a, b) => a.from < b.from)
+    and every move in @moves { move.from != move.to and move.from < size and move.to < size }
 }

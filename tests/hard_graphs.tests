@@ -1,6 +1,5 @@
 // Graphs that are too large for the model, and that refinement alone can't sort out.
 
-import graphform
 import random
 import ./backtracking { Backtracker }
 import ./families {

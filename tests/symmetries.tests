@@ -1,4 +1,3 @@
-import graphform
 import ./model { Sketch, Small, closure, identity, pairs, subset }
 
 fn expect_all_symmetries(sketch: Sketch) {

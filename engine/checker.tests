@@ -1,0 +1,39 @@
+import ../tests/model { Sketch, Small, identity, permutations }
+import ./network { RankedEdge }
+
+fn ends_of(sketch: Sketch) -> Ends {
+  edges = sketch.links.map(((from, to, rank)) => RankedEdge {
+    from: u32(from),
+    to: u32(to),
+    rank: u32(rank),
+  })
+
+  Ends.new(sketch.is_directed, sketch.colours.size, edges)
+}
+
+fn narrow(numbers: [Int]) -> List<u32> { numbers.map(number => u32(number)) }
+
+// One checker is used throughout, so this also shows that a refusal leaves nothing behind.
+test "a permutation is accepted exactly when it's a symmetry" (small: Small) {
+  sketch = small.sketch()
+  size = sketch.colours.size
+  (ends, symmetries) = (ends_of(sketch), Set.of(sketch.symmetries()))
+  var checker = Checker.new(size)
+  for images in permutations(size) {
+    candidate = symmetry.between(narrow(identity(size)), narrow(images))
+    expect checker.accepts(candidate, narrow(sketch.colours), ends) == symmetries.has(images)
+  }
+}
+
+fn accepts_without_edges(from: [u32], to: [u32]) -> Bool {
+  var checker = Checker.new(3)
+  checker.accepts(symmetry.between(from, to), [0, 0, 0], Ends.new(false, 3, []))
+}
+
+test "moves that aren't a permutation of the nodes are refused" {
+  expect accepts_without_edges([0, 1, 2], [1, 2, 0])
+  expect not accepts_without_edges([0], [1])
+  expect not accepts_without_edges([0, 1, 2], [1, 0, 0])
+  expect not accepts_without_edges([0, 0, 1, 2], [1, 2, 0, 0])
+  expect not accepts_without_edges([0, 3], [3, 0])
+}
