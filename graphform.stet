@@ -3,6 +3,7 @@
 pub module
 
 import ./engine/budget { Budget }
+import ./engine/checker
 import ./engine/colours { ranks }
 import ./engine/ends { Ends }
 import ./engine/network { RankedEdge }
@@ -10,8 +11,9 @@ import ./engine/partition { Partition }
 import ./engine/solver
 import ./engine/symmetry
 import ./isomorphism {
-  is_in_order, is_isomorphism, is_numbering, links, moved_links, orders_colours,
+  are_symmetries, is_in_order, is_isomorphism, is_numbering, links, moved_links, orders_colours,
 }
+import ./symmetric { is_ranking, kept_rows_make_a_symmetry }
 
 pub data Edge<E: Owned> { from: Size, to: Size, colour: E }
 
@@ -203,6 +205,7 @@ pub fn Graph.canonicalise<N: Owned + Copy + Ordered, E: Owned + Copy + Ordered>(
 ) -> Canonical<N, E> fails Problem {
   claim if succeeds { is_isomorphism(self, result.relabelling, result.form.graph) }
   claim if succeeds { is_in_order(result.form.graph.edges, (a, b) => a < b) }
+  claim if succeeds { are_symmetries(result.generators, self) }
   claim if succeeds { result.work <= work_limit }
 
   @canonicalise_with((a, b) => a < b, (a, b) => a < b, work_limit)
@@ -222,15 +225,32 @@ pub fn Graph.canonicalise_with<N: Owned + Copy + Equal, E: Owned + Copy + Equal>
     is_in_order(result.form.graph.edges, edge_before)
   }
 
+  claim if succeeds { are_symmetries(result.generators, self) }
   claim if succeeds { result.work <= work_limit }
 
-  encoded = @encoded(node_before, edge_before)
+  ranked = @ranked(node_before, edge_before)
+  ends = Ends.new(@is_directed, @colours.size, ranked.edges)
+  encoded = network.encode(ranked.nodes, ends)
   var budget = Budget.new(work_limit), partition = Partition.new(encoded.classes)
   solution = {
     partition.refine(encoded.network, edit budget)
-    solver.solve(encoded.network, partition, edit budget)
+    found = solver.solve(encoded.network, partition, edit budget)
+    checker.confirm(found.generators, ranked.nodes, ends, edit budget)
+    found
   } catch _ {
     fail :work_limit_exceeded(work_limit)
+  }
+
+  prove every generator in solution.generators {
+    is_isomorphism(self, generator.images(@colours.size), self)
+  } by {
+    kept_rows_make_a_symmetry(
+      self,
+      ranked.nodes,
+      ranked.edges,
+      ends,
+      generator.images(@colours.size),
+    )
   }
 
   relabelling = inverse(solution.order.map(node => Int(node))) else panic("an order lost a node")
@@ -245,11 +265,16 @@ pub fn Graph.canonicalise_with<N: Owned + Copy + Equal, E: Owned + Copy + Equal>
   }
 }
 
-fn Graph.encoded<N: Owned + Equal, E: Owned + Equal>(
+// A graph whose colours have been replaced by their ranks.
+type Ranked { nodes: List<u32>, edges: List<RankedEdge> }
+
+fn Graph.ranked<N: Owned + Copy + Equal, E: Owned + Copy + Equal>(
   self,
   node_before: fn(N, N) -> Bool,
   edge_before: fn(E, E) -> Bool,
-) -> network.Encoded fails Problem {
+) -> Ranked fails Problem {
+  claim if succeeds { is_ranking(self, result.nodes, result.edges) }
+
   if max(@colours.size, @edges.size) > network.max_size { fail :too_large }
   node_ranks = ranks(@colours, (a, b) => a == b, node_before) else fail :unordered_node_colours
   edge_ranks = ranks(
@@ -264,5 +289,5 @@ fn Graph.encoded<N: Owned + Equal, E: Owned + Equal>(
     rank: edge_ranks[i],
   })
 
-  network.encode(node_ranks, Ends.new(@is_directed, @colours.size, edges))
+  Ranked { nodes: node_ranks, edges }
 }

@@ -1,7 +1,7 @@
 // What it means for a renumbering to carry one graph onto another. The package's claims are written
 // in these terms. Nothing here is compiled, and it shares no code with what it judges.
 
-import ./graphform { Edge, Graph }
+import ./graphform { Edge, Graph, Symmetry }
 
 // Whether `images` has each of the numbers 0..size exactly once.
 pub spec fn is_numbering(images: [Int], size: Int) -> Bool {
@@ -52,6 +52,17 @@ pub spec fn is_isomorphism<N: Owned + Copy, E: Owned + Copy>(
     and is_permutation(links(b.is_directed, b.edges), moved_links(a.is_directed, a.edges, images))
 }
 
+// Whether each of these maps the graph onto itself, and lists the nodes that it moves in order.
+pub spec fn are_symmetries<N: Owned + Copy, E: Owned + Copy>(
+  symmetries: [Symmetry],
+  graph: Graph<N, E>,
+) -> Bool {
+  size = graph.colours.size
+  every symmetry in symmetries {
+    symmetry.is_tidy(size) and is_isomorphism(graph, symmetry.images(size), graph)
+  }
+}
+
 // Whether `before` is a total order on the colours that these edges have, apart from ties.
 pub spec fn orders_colours<E: Owned + Copy>(edges: [Edge<E>], before: fn(E, E) -> Bool) -> Bool {
   is_strict_weak_order(edges, (a, b) => before(a.colour, b.colour))
@@ -66,4 +77,18 @@ pub spec fn is_in_order<E: Owned + Copy>(edges: [Edge<E>], before: fn(E, E) -> B
         or (a.from == b.from and a.to == b.to and not before(b.colour, a.colour))
     }
   }
+}
+
+// The node that `images` carries to this one.
+pub spec fn origin(images: [Int], node: Int) -> Size { Size.of(images.find(node) else 0) else 0 }
+
+pub proof fn origin_undoes(images: [Int]) {
+  require is_numbering(images, images.size), images.size <= 1 << 56
+  claim every node in 0..images.size {
+    0 <= origin(images, node) < images.size
+      and images[origin(images, node)] == node
+      and origin(images, images[node]) == node
+  }
+
+  pigeonhole_in_range(images, node => node, 0, images.size)
 }

@@ -1,7 +1,9 @@
 // Laws about several calls. This file is only here for its proofs, and users can't import it.
 
 import ./graphform { Edge, Graph }
-import ./isomorphism { is_in_order, is_isomorphism, is_numbering, link, links, moved, moved_links }
+import ./isomorphism {
+  is_in_order, is_isomorphism, is_numbering, link, links, moved, moved_links, origin, origin_undoes,
+}
 
 // Graphs that aren't isomorphic never share a form. It's stated for Int colours.
 pub fn equal_forms_are_isomorphic(a: Graph<Int, Int>, b: Graph<Int, Int>) -> ProofOnly<Bool> {
@@ -62,23 +64,9 @@ proof fn only_one_image(
   )
 }
 
-// The node that `images` carries to this one.
-spec fn origin(images: [Int], node: Int) -> Size { Size.of(images.find(node) else 0) else 0 }
-
 // Follows one relabelling, and then undoes the other.
 spec fn there_and_back(there: [Int], back: [Int]) -> [Int] {
   there.map(node => Int(origin(back, node)))
-}
-
-proof fn origin_undoes(images: [Int]) {
-  require is_numbering(images, images.size), images.size <= 1 << 56
-  claim every node in 0..images.size {
-    0 <= origin(images, node) < images.size
-      and images[origin(images, node)] == node
-      and origin(images, images[node]) == node
-  }
-
-  pigeonhole_in_range(images, node => node, 0, images.size)
 }
 
 // Undoing q turns the form's edges into b's, and so turns a's relabelled edges into b's too.

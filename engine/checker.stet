@@ -2,6 +2,7 @@
 // looks at the nodes that are moved, since a graph can have as many generators as nodes.
 
 import ../isomorphism { is_numbering }
+import ./budget { Budget }
 import ./ends { Ends }
 import ./network { Arc }
 import ./symmetry { Symmetry }
@@ -23,19 +24,40 @@ pub spec fn carried(arcs: [Arc], images: [Int]) -> [Arc] {
   arcs.map(arc => Arc { ..arc, target: u32.of(images.get(arc.target) else 0) else 0 })
 }
 
+// Panics unless every generator is a symmetry, since only a bug in the search could make one that
+// isn't, and a caller who trusted it would merge things that differ.
+pub fn confirm(generators: [Symmetry], node_ranks: [u32], ends: Ends, edit budget: Budget) {
+  spec size = node_ranks.size
+  claim budget.limit == old budget.limit
+  claim if succeeds {
+    every generator in generators {
+      generator.is_tidy(size)
+        and is_numbering(generator.images(size), size)
+        and keeps_rows(generator.images(size), node_ranks, ends)
+    }
+  }
+
+  if generators.is_empty() { return }
+  var checker = Checker.new(node_ranks.size)
+  for generator in generators {
+    budget.spend(generator.moves.sum(move => 1 + ends.at(move.from).size))
+    if not checker.accepts(generator, node_ranks, ends) { panic("a generator isn't a symmetry") }
+  }
+}
+
 // Both of its fields are scratch space. Between checks, each node is its own image.
-pub type Checker { images: List<u32>, by_node: List<u32> }
+type Checker { images: List<u32>, by_node: List<u32> }
   claim every node, image in @images { image == node }
 
-pub fn Checker.new(size: Size) -> Checker {
+fn Checker.new(size: Size) -> Checker {
   claim result.size() == size
 
   Checker { images: List.filled_by(size, node => u32(node)), by_node: List.filled(size, u32(0)) }
 }
 
-pub fn Checker.size(self) -> Size { @images.size }
+fn Checker.size(self) -> Size { @images.size }
 
-pub fn Checker.accepts(edit self, symmetry: Symmetry, node_ranks: [u32], ends: Ends) -> Bool {
+fn Checker.accepts(edit self, symmetry: Symmetry, node_ranks: [u32], ends: Ends) -> Bool {
   proved require @size() == node_ranks.size
   spec images = symmetry.images(node_ranks.size)
   claim @size() == old @size()

@@ -1,3 +1,5 @@
+import sim
+import tasks
 import ../tests/model { Sketch, Small, identity, permutations }
 import ./network { RankedEdge }
 
@@ -36,4 +38,18 @@ test "moves that aren't a permutation of the nodes are refused" {
   expect not accepts_without_edges([0, 1, 2], [1, 0, 0])
   expect not accepts_without_edges([0, 0, 1, 2], [1, 2, 0, 0])
   expect not accepts_without_edges([0, 3], [3, 0])
+}
+
+test "a false generator is never let through" {
+  sim.allow_panics(1)
+  path = Sketch { colours: [0, 0, 0], links: [(0, 1, 0), (1, 2, 0)] }
+  generators = [symmetry.swapping([0], [2]), symmetry.swapping([0], [1])]
+  expect tasks.isolated(() => steps_to_confirm(generators[..1], path)) == 4
+  expect tasks.isolated(() => steps_to_confirm(generators, path)) fails tasks.StopReport(_)
+}
+
+fn steps_to_confirm(generators: [Symmetry], sketch: Sketch) -> Int {
+  var budget = Budget.new(100)
+  confirm(generators, narrow(sketch.colours), ends_of(sketch), edit budget)
+  budget.spent
 }
