@@ -9,7 +9,7 @@ import ./engine/ends { Ends }
 import ./engine/network { RankedEdge }
 import ./engine/partition { Partition }
 import ./engine/solver
-import ./engine/symmetry
+import ./engine/symmetry { are_orbits }
 import ./isomorphism {
   are_symmetries, is_in_order, is_isomorphism, is_numbering, links, moved_links, orders_colours,
 }
@@ -206,6 +206,7 @@ pub fn Graph.canonicalise<N: Owned + Copy + Ordered, E: Owned + Copy + Ordered>(
   claim if succeeds { is_isomorphism(self, result.relabelling, result.form.graph) }
   claim if succeeds { is_in_order(result.form.graph.edges, (a, b) => a < b) }
   claim if succeeds { are_symmetries(result.generators, self) }
+  claim if succeeds { are_orbits(result.orbits, result.generators, @colours.size) }
   claim if succeeds { result.work <= work_limit }
 
   @canonicalise_with((a, b) => a < b, (a, b) => a < b, work_limit)
@@ -226,6 +227,7 @@ pub fn Graph.canonicalise_with<N: Owned + Copy + Equal, E: Owned + Copy + Equal>
   }
 
   claim if succeeds { are_symmetries(result.generators, self) }
+  claim if succeeds { are_orbits(result.orbits, result.generators, @colours.size) }
   claim if succeeds { result.work <= work_limit }
 
   ranked = @ranked(node_before, edge_before)

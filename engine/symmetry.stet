@@ -57,6 +57,11 @@ fn of_moves(take unsorted: List<Move>) -> Symmetry {
 
 // Joins each node's orbit with that of its image, and says whether any two were separate.
 pub fn join_orbits(edit orbits: UnionFind, symmetry: Symmetry) -> Bool {
+  claim has_joined(orbits, symmetry.moves) and only_merges(old orbits, orbits)
+  claim every set: List<Bool> {
+    if keeps(set, symmetry.moves) and stays_inside(old orbits, set) { stays_inside(orbits, set) }
+  }
+
   var joined = false
   for move in symmetry.moves {
     if orbits.union(move.from, move.to) { joined = true }
@@ -67,9 +72,76 @@ pub fn join_orbits(edit orbits: UnionFind, symmetry: Symmetry) -> Bool {
 
 // Returns the smallest node in each node's orbit.
 pub fn orbits_of(generators: [Symmetry], size: Size) -> List<Int> {
+  proved require every generator in generators { generator.is_tidy(size) }
+  claim are_orbits(result, generators, size)
+
   var orbits = UnionFind.new()
-  for generator in generators { _ = join_orbits(edit orbits, generator) }
-  List.filled_by(size, node => Int(orbits.find(node)))
+  for i, generator in generators {
+    invariant every j in 0..i { has_joined(orbits, generators[j].moves) }
+    invariant every set: List<Bool> {
+      if is_closed(set, generators) { stays_inside(orbits, set) }
+    }
+
+    _ = join_orbits(edit orbits, generator)
+  }
+
+  spec joined = orbits
+  var smallest = List<Int>()
+  for node in 0..size {
+    invariant smallest.size == node and every done in 0..node {
+      smallest[done] == joined.smallest_in_set(done) and 0 <= smallest[done] <= done
+    }
+
+    invariant every k: Int { orbits.smallest_in_set(k) == joined.smallest_in_set(k) }
+
+    smallest.push(orbits.find(node))
+  }
+
+  smallest
+}
+
+// Whether `orbits` has, for each node, the smallest one that the generators can carry it to. No
+// generator takes a node out of its orbit, and no smaller set of nodes has that property.
+pub spec fn are_orbits(orbits: [Int], generators: [Symmetry], size: Int) -> Bool {
+  orbits.size == size
+    and (every node, smallest in orbits { 0 <= smallest <= node })
+    and (every generator in generators {
+      every move in generator.moves { orbits.get(move.from) == orbits.get(move.to) }
+    })
+    and every set: List<Bool> {
+      if is_closed(set, generators) {
+        every node, smallest in orbits { set.get(smallest) == set.get(node) }
+      }
+    }
+}
+
+// Whether no generator carries a node into or out of the set, which has a flag for each node.
+pub spec fn is_closed(set: [Bool], generators: [Symmetry]) -> Bool {
+  every generator in generators { keeps(set, generator.moves) }
+}
+
+pub spec fn keeps(set: [Bool], moves: [Move]) -> Bool {
+  every move in moves { set.get(move.from) == set.get(move.to) }
+}
+
+spec fn has_joined(orbits: UnionFind, moves: [Move]) -> Bool {
+  every move in moves {
+    orbits.smallest_in_set(move.from) == orbits.smallest_in_set(move.to)
+  }
+}
+
+spec fn only_merges(before: UnionFind, after: UnionFind) -> Bool {
+  every a: Int {
+    every b: Int {
+      if before.smallest_in_set(a) == before.smallest_in_set(b) {
+        after.smallest_in_set(a) == after.smallest_in_set(b)
+      }
+    }
+  }
+}
+
+spec fn stays_inside(orbits: UnionFind, set: [Bool]) -> Bool {
+  every node: Int { set.get(orbits.smallest_in_set(node)) == set.get(node) }
 }
 
 // Whether the moves are in ascending order with no node twice, are all within the graph, and all
