@@ -1,8 +1,10 @@
 // Laws about several calls. This file is only here for its proofs, and users can't import it.
 
-import ./graphform { Edge, Graph }
+import ./engine/symmetry { are_orbits, is_closed }
+import ./graphform { Edge, Graph, Symmetry }
 import ./isomorphism {
-  is_in_order, is_isomorphism, is_numbering, link, links, moved, moved_links, origin, origin_undoes,
+  are_symmetries, is_in_order, is_isomorphism, is_numbering, link, links, moved, moved_links,
+  origin, origin_undoes,
 }
 
 // Graphs that aren't isomorphic never share a form. It's stated for Int colours.
@@ -41,6 +43,83 @@ pub fn edge_order_is_ignored(a: Graph<Int, Int>, b: Graph<Int, Int>, images: [In
   (of_a, of_b) = (a.relabelled(images), b.relabelled(images))
   proof only_one_image(a, images, of_a, of_b)
   of_a == of_b
+}
+
+// Two nodes never share an orbit unless some symmetry carries one to the other.
+pub fn orbits_only_join_symmetric_nodes(
+  graph: Graph<Int, Int>,
+  a: Size,
+  b: Size,
+) -> ProofOnly<Bool> {
+  proved require a < graph.colours.size, b < graph.colours.size
+  claim if succeeds { result }
+
+  found = graph.canonicalise()
+  proof if found.orbits[a] == found.orbits[b] {
+    along_generators(graph, found.generators, found.orbits, a, b)
+  }
+
+  proof_only(found.orbits[a] != found.orbits[b] or can_carry(graph, a, b))
+}
+
+spec fn can_carry(graph: Graph<Int, Int>, from: Int, to: Int) -> Bool {
+  any images: List<Int> { carries(graph, images, from, to) }
+}
+
+spec fn carries(graph: Graph<Int, Int>, images: [Int], from: Int, to: Int) -> Bool {
+  is_isomorphism(graph, images, graph) and 0 <= from < images.size and images[from] == to
+}
+
+// No generator leaves the set of places where `a` can be carried, so that has the whole orbit.
+proof fn along_generators(
+  graph: Graph<Int, Int>,
+  generators: [Symmetry],
+  orbits: [Int],
+  a: Size,
+  b: Size,
+) {
+  require are_symmetries(generators, graph), are_orbits(orbits, generators, graph.colours.size)
+  require a < orbits.size, b < orbits.size, orbits[a] == orbits[b]
+  claim can_carry(graph, a, b)
+
+  size = graph.colours.size
+  set = range_list(0, size).map(node => can_carry(graph, a, node))
+  prove every generator in generators {
+    every move in generator.moves { set.get(move.from) == set.get(move.to) }
+  } by {
+    witness(graph, generator.images(size), move.from, move.to)
+    meet(graph, move.to, move.from, move.to)
+  }
+
+  stays(graph, a)
+}
+
+proof fn witness(graph: Graph<Int, Int>, images: List<Int>, from: Int, to: Int) {
+  require carries(graph, images, from, to)
+  claim can_carry(graph, from, to)
+}
+
+proof fn stays(graph: Graph<Int, Int>, node: Size) {
+  require node < graph.colours.size
+  claim can_carry(graph, node, node)
+
+  unmoved = range_list(0, graph.colours.size)
+  prove links(graph.is_directed, graph.edges)
+    == moved_links(graph.is_directed, graph.edges, unmoved)
+  witness(graph, unmoved, node, node)
+}
+
+// Two nodes that can be carried to one place can be carried to each other.
+proof fn meet(graph: Graph<Int, Int>, a: Int, b: Int, place: Int) {
+  claim if can_carry(graph, a, place) and can_carry(graph, b, place) { can_carry(graph, a, b) }
+
+  prove every p: List<Int> {
+    every q: List<Int> {
+      if carries(graph, p, a, place) and carries(graph, q, b, place) { can_carry(graph, a, b) }
+    }
+  } by {
+    through_shared_form(graph, p, graph, q, graph)
+  }
 }
 
 // A relabelling carries a graph onto just one graph whose edges are sorted.
