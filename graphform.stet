@@ -230,6 +230,11 @@ pub fn Graph.canonicalise_with<N: Owned + Copy + Equal, E: Owned + Copy + Equal>
   claim if succeeds { are_orbits(result.orbits, result.generators, @colours.size) }
   claim if succeeds { result.work <= work_limit }
 
+  // All the work comes out of one budget, and running out of it is never hidden or made up.
+  claim Budget.new.calls.size <= 1
+  claim if succeeds { Budget.spend never failed }
+  claim if fails :work_limit_exceeded(limit) { limit == work_limit and Budget.spend failed _ }
+
   ranked = @ranked(node_before, edge_before)
   ends = Ends.new(@is_directed, @colours.size, ranked.edges)
   encoded = network.encode(ranked.nodes, ends)

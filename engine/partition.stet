@@ -64,6 +64,8 @@ pub fn Partition.is_discrete(self) -> Bool { @cell_count == @order.size }
 // Splits cells until the partition is equitable, which means that any two nodes in one cell have
 // the same number of arcs of each kind to each cell.
 pub fn Partition.refine(edit self, network: Network, edit budget: Budget) {
+  claim if succeeds { Budget.spend never failed }
+
   for position in 0..@order.size {
     if @cell_of(@order[position]) == position { @enqueue(u32(position)) }
   }
@@ -83,6 +85,9 @@ pub fn Partition.individualise(edit self, node: u32) {
 // Splits every cell by its arcs from the next splitter, and returns a fingerprint of what happened.
 // Returns none if there's nothing left to do.
 pub fn Partition.refine_step(edit self, network: Network, edit budget: Budget) -> u64? {
+  // Every arc that's followed is paid for.
+  claim Partition.hit.calls.size <= budget.spent - old budget.spent
+
   if @is_discrete() { return none }
   splitter = (try @splitters.pop(is_sooner)).cell
   @cells[splitter].is_queued = false
@@ -97,6 +102,8 @@ pub fn Partition.refine_step(edit self, network: Network, edit budget: Budget) -
 
   var fingerprint = u64(splitter)
   for i in 0..@gathered.size {
+    invariant Partition.hit.calls.size == i
+
     Arc { target, kind } = @gathered[i]
     @hit(target)
     if i + 1 == @gathered.size or @gathered[i + 1].kind != kind {

@@ -29,6 +29,11 @@ pub fn split(
   max_piece: Size,
   edit budget: Budget,
 ) -> Pieces? {
+  // A node's arcs are paid for before they're read.
+  claim before Simplifier.simplify(_, _, _, node) {
+    last Budget.spend(_, steps) returned _ and steps > network.arcs_of(node).size
+  }
+
   budget.spend(network.size())
   var pieces = Pieces { nodes: [], starts: [0], rows: Network.new() }
   var indexes: List<u32?> = List.filled(network.size(), none)

@@ -53,6 +53,8 @@ type Search {
 
 // The partition has to be equitable, and not yet discrete.
 pub fn solve(network: Network, take partition: Partition, edit budget: Budget) -> Solution {
+  claim if succeeds { Budget.spend never failed }
+
   var search = Search { partition, stabiliser: Stabiliser.new(network.size()) }
   search.open_level(edit budget)
   while not search.levels.is_empty() {
@@ -188,6 +190,11 @@ fn Search.solve_as_leaf(self, network: Network, edit budget: Budget) -> Solution
 }
 
 fn Search.visit_leaf(edit self, network: Network, take solution: Solution, edit budget: Budget) {
+  // A leaf is paid for before it's written out.
+  claim before Network.certificate(_, _) {
+    last Budget.spend(_, steps) returned _ and steps >= network.size() + network.arcs.size
+  }
+
   budget.spend(network.size() + network.arcs.size)
   Solution { order, generators } = take solution
   certificate = network.certificate(order)

@@ -20,6 +20,8 @@ type Shape = (List<u32>, List<u64>)
 // The partition has to be equitable. A piece only divides again if it shares its cells with others
 // that are at least half its size, so the recursion's depth is logarithmic.
 pub fn solve(network: Network, partition: Partition, edit budget: Budget) -> Solution {
+  claim if succeeds { Budget.spend never failed }
+
   if partition.is_discrete() { return Solution { order: partition.order } }
   all = pieces.split(network, partition, network.size(), edit budget)
     else panic("no piece is larger than the whole")
@@ -30,6 +32,8 @@ pub fn solve(network: Network, partition: Partition, edit budget: Budget) -> Sol
 // Like `solve`, but returns none unless the network falls well apart. A search solves the pieces
 // again at each of its leaves, so this only pays if they're much smaller than the whole.
 pub fn solve_if_divided(network: Network, partition: Partition, edit budget: Budget) -> Solution? {
+  claim if succeeds { Budget.spend never failed }
+
   budget.spend(network.size())
   unsettled = partition.order.count(node => partition.cell_size(partition.cell_of(node)) > 1)
   solve_pieces(
@@ -40,6 +44,8 @@ pub fn solve_if_divided(network: Network, partition: Partition, edit budget: Bud
 }
 
 fn solve_pieces(all: Pieces, partition: Partition, edit budget: Budget) -> Solution {
+  claim if succeeds { Budget.spend never failed }
+
   // For each shape, the nodes of one copy after another, each in canonical order.
   var copies = Map<Shape, List<u32>>(), generators = List<Symmetry>()
   for piece in 0..all.size() {

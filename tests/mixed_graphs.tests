@@ -161,3 +161,14 @@ test "text colours in the caller's order give one form and the same orbits" (
   expect graph.relabelled_with(found.relabelling, (a, b) => a > b) == found.form.graph
   expect found.orbits == sketch.graph().canonicalise().orbits
 }
+
+test "a deep search succeeds exactly when its work is within the limit" (shape: Shape, seed: u32) {
+  var rng = random.new(seed)
+  bare = skeleton(shape, edit rng)
+  graph = dressed(bare, true, edit rng).graph()
+  found = graph.canonicalise()
+  expect graph.canonicalise(work_limit: found.work) == found
+  for limit in [found.work - 1, rng.below(found.work)] {
+    expect graph.canonicalise(work_limit: limit) fails :work_limit_exceeded(_)
+  }
+}
