@@ -82,6 +82,7 @@ fn main() {
   measure("cfi on a prism", (edit _) => cfi(product(cycle(100), complete(2)), 1))
   measure("projective plane", (edit _) => projective_plane(13))
   measure("cfi", (edit rng) => cfi(random_cubic(400, edit rng), 1))
+  measure("complement of cfi", (edit rng) => complement(cfi(random_cubic(400, edit rng), 1)))
   measure("look-alike pieces", (edit _) => complement(union(List.filled_by(60, i => if i % 3 == 0 {
     rooks(4)
   } else {

@@ -24,6 +24,10 @@ pub spec fn carried(arcs: [Arc], images: [Int]) -> [Arc] {
   arcs.map(arc => Arc { ..arc, target: u32.of(images.get(arc.target) else 0) else 0 })
 }
 
+// The check reads whole rows in order, which takes about a quarter of the search's time for an arc.
+// At the full price, a dense graph that the search finds easy could run out of work here.
+const arcs_for_each_step = 4
+
 // Panics unless every generator is a symmetry, since only a bug in the search could make one that
 // isn't, and a caller who trusted it would merge things that differ.
 pub fn confirm(generators: [Symmetry], node_ranks: [u32], ends: Ends, edit budget: Budget) {
@@ -40,7 +44,7 @@ pub fn confirm(generators: [Symmetry], node_ranks: [u32], ends: Ends, edit budge
   if generators.is_empty() { return }
   var checker = Checker.new(node_ranks.size)
   for generator in generators {
-    budget.spend(generator.moves.sum(move => 1 + ends.at(move.from).size))
+    budget.spend(generator.moves.sum(move => 1 + ends.at(move.from).size / arcs_for_each_step))
     if not checker.accepts(generator, node_ranks, ends) { panic("a generator isn't a symmetry") }
   }
 }

@@ -44,12 +44,23 @@ test "a false generator is never let through" {
   sim.allow_panics(1)
   path = Sketch { colours: [0, 0, 0], links: [(0, 1, 0), (1, 2, 0)] }
   generators = [symmetry.swapping([0], [2]), symmetry.swapping([0], [1])]
-  expect tasks.isolated(() => steps_to_confirm(generators[..1], path)) == 4
+  expect tasks.isolated(() => steps_to_confirm(generators[..1], path)) == 2
   expect tasks.isolated(() => steps_to_confirm(generators, path)) fails tasks.StopReport(_)
 }
 
+test "a check costs a step for each moved node, and one for every four of its edges" {
+  fan = Sketch {
+    colours: [0, 0, 0],
+    links: List.filled(40, (0, 1, 0)) + List.filled(40, (0, 2, 0)),
+  }
+
+  swap = symmetry.swapping([1], [2])
+  expect steps_to_confirm([swap, swap], fan) == 2 * 2 * (1 + 10)
+  expect steps_to_confirm(List.filled(5, swap), fan) fails budget.OutOfWork {}
+}
+
 fn steps_to_confirm(generators: [Symmetry], sketch: Sketch) -> Int {
-  var budget = Budget.new(100)
-  confirm(generators, narrow(sketch.colours), ends_of(sketch), edit budget)
-  budget.spent
+  var work = Budget.new(100)
+  confirm(generators, narrow(sketch.colours), ends_of(sketch), edit work)
+  work.spent
 }
