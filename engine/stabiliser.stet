@@ -10,10 +10,13 @@ pub data Mover { symmetry: Size, image: u32 }
 pub type Stabiliser {
   pub readonly path: List<u32> = [],
   movers: List<List<Mover>>,
+  times_on_path: List<u32>,       // For each node, so that adding a symmetry needn't walk the path.
   moved_on_path: List<u32> = [],  // For each symmetry, how many of the path's nodes it moves.
 }
 
-pub fn Stabiliser.new(size: Size) -> Stabiliser { Stabiliser { movers: List.filled(size, []) } }
+pub fn Stabiliser.new(size: Size) -> Stabiliser {
+  Stabiliser { movers: List.filled(size, []), times_on_path: List.filled(size, u32(0)) }
+}
 
 pub fn Stabiliser.symmetry_count(self) -> Size { @moved_on_path.size }
 
@@ -22,17 +25,19 @@ pub fn Stabiliser.add(edit self, new: Symmetry) {
     @movers[move.from].push(Mover { symmetry: @moved_on_path.size, image: u32(move.to) })
   }
 
-  @moved_on_path.push(u32(@path.count(node => new.image(node) != node)))
+  @moved_on_path.push(u32(new.moves.sum(move => Int(@times_on_path[move.from]))))
 }
 
 pub fn Stabiliser.push(edit self, node: u32) {
   @path.push(node)
+  @times_on_path[node] += 1
   for mover in @movers[node] { @moved_on_path[mover.symmetry] += 1 }
 }
 
 // Shortens the path.
 pub fn Stabiliser.truncate(edit self, size: Size) {
   while @path.size > size and @path.pop() is some(node) {
+    @times_on_path[node] -= 1
     for mover in @movers[node] { @moved_on_path[mover.symmetry] -= 1 }
   }
 }

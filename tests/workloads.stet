@@ -1,0 +1,45 @@
+// Graphs that each spend their time in a different part of the search, for test/work.py.
+
+import graphform
+import random
+import ./families {
+  binary_tree, cfi, complement, complete, corona, cycle, hypercube, plain, random_cubic,
+  random_latin_square, rooks, shrikhande, union,
+}
+import ./model { Sketch, identity }
+
+pub type Workload =
+  | dense_refinement
+  | sparse_refinement
+  | many_leaves
+  | many_symmetries
+  | nested_pieces
+  | dense_pieces
+  | pieces_at_each_leaf
+  | deep_path_to_many_pieces
+  | long_check
+
+fn sketch_of(workload: Workload) -> Sketch {
+  var rng = random.new(1)
+  match workload {
+    :dense_refinement => random_latin_square(16, edit rng)
+    :sparse_refinement => random_cubic(10_000, edit rng)
+    :many_leaves => rooks(24)
+    :many_symmetries => cfi(random_cubic(200, edit rng), 1)
+    :nested_pieces => binary_tree(32_767)
+    :dense_pieces => complement(union(List.filled_by(100, i => cycle(3 + i % 7))))
+    :pieces_at_each_leaf => corona(rooks(10), union([cycle(3), cycle(4), cycle(5)]))
+    :deep_path_to_many_pieces => {
+      gadgets = cfi(random_cubic(4000, edit rng), 1)
+      colours = identity(gadgets.colours.size).map(node => node / 10)
+      corona(Sketch { ..gadgets, colours }, plain(2, []))
+    }
+    :long_check => complement(cfi(random_cubic(60, edit rng), 1))
+  }
+}
+
+// The steps that are counted before the search ends or runs out.
+pub fn steps(workload: Workload, limit: Size) -> Size {
+  found = sketch_of(workload).graph().canonicalise(limit) catch _ { return limit }
+  found.work
+}
