@@ -3,8 +3,8 @@
 import graphform
 import random
 import ./families {
-  binary_tree, cfi, complement, complete, corona, cycle, hypercube, plain, random_cubic,
-  random_latin_square, rooks, shrikhande, union,
+  binary_tree, cfi, complement, corona, cycle, plain, random_cubic, random_latin_square, rooks,
+  union,
 }
 import ./model { Sketch, identity }
 

@@ -1,0 +1,17 @@
+import ./families { complete, product, shrikhande }
+
+// test/work.py only notices a large loop that isn't paid for, and these counts notice any charge
+// that goes missing. A change to the search will move them. Renew them once that script passes.
+test "each part of the search is charged as it was" {
+  var rng = random.new(1)
+  sketches = [
+    binary_tree(63),
+    rooks(5),
+    corona(cycle(7), cycle(5)),
+    cfi(random_cubic(20, edit rng), 1),
+    product(shrikhande(), complete(3)),
+  ]
+
+  expect sketches.map(sketch => Int(sketch.graph().canonicalise().work))
+    == [2075, 4709, 6629, 72_028, 12_256]
+}
