@@ -172,3 +172,33 @@ test "a deep search succeeds exactly when its work is within the limit" (shape: 
     expect graph.canonicalise(work_limit: limit) fails :work_limit_exceeded(_)
   }
 }
+
+// Each distance around a ring is a gap or one of three colours. Multiplying the distances often
+// keeps the shape and swaps two colours, or a colour and the gaps, and that isn't a symmetry.
+test "every small ring with coloured chords agrees with backtracking" {
+  set_time_limit(120s)
+  (is_directed, size, distances) = each((false, 10, 5), (true, 6, 5))
+  for choices in 0..1 << (2 * distances) {
+    var ring = Sketch { ..plain(size, []), is_directed }
+    for distance in 1..=distances {
+      colour = (choices >> (2 * distance - 2)) & 3
+      if colour == 3 { continue }
+
+      // Half way round, an undirected chord would be added from both its ends.
+      chords = if not is_directed and 2 * distance == size { distance } else { size }
+      for node in 0..chords { ring.links.push((node, (node + distance) % size, colour)) }
+    }
+
+    expect survey(ring, 2).1 == Backtracker.new(ring).symmetry_count()
+  }
+}
+
+test "hundreds of colours on nodes and loops all stay apart" {
+  size = 3 * 300
+  colours = identity(size).map(node => node % 3)
+  sketch = Sketch { colours, links: identity(size).map(node => (node, node, node / 3)) }
+  var rng = random.new(1)
+  found = sketch.graph().canonicalise()
+  expect found.orbits == identity(size)
+  expect sketch.shuffled(edit rng).graph().canonicalise().form == found.form
+}
