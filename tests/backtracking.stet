@@ -1,7 +1,7 @@
 // A second plain version of the spec, for graphs of some dozens of nodes. It finds symmetries by
 // giving one node after another an image, and backing out when two nodes' edges don't match.
 
-import ./model { Sketch, identity }
+import ./model { Sketch, identity, multiplied, prime_factors }
 
 // For each node, the nodes that it could still be carried to.
 type Choices = List<List<Int>>
@@ -42,16 +42,19 @@ pub fn Backtracker.orbits(self) -> List<Int> {
   orbits
 }
 
-// The number of symmetries. It's the product of the places where each node can go, while the nodes
+pub fn Backtracker.symmetry_count(self) -> i128 { multiplied(@count_in_primes()) }
+
+// The number of symmetries is the product of the places where each node can go, while the nodes
 // before it stay still.
-pub fn Backtracker.symmetry_count(self) -> i128 {
-  var count: i128 = 1, choices = copy @start
+pub fn Backtracker.count_in_primes(self) -> List<Int> {
+  var places = List<Int>(), choices = copy @start
   for node in 0..choices.size {
-    count *= 1 + choices[node].count(image => image != node and @can_carry(choices, node, image))
+    others = choices[node].count(image => image != node and @can_carry(choices, node, image))
+    places.push(1 + others)
     choices = @narrowed(choices, node, node)
   }
 
-  count
+  prime_factors(places)
 }
 
 fn Backtracker.can_carry(self, choices: Choices, node: Int, image: Int) -> Bool {

@@ -1,19 +1,17 @@
 // Counts the permutations that some generators generate, by the Schreier-Sims algorithm in Knuth's
 // form. It's how the tests know that no symmetry is missing from a group too large to list.
 
-import ./model { closure, identity }
+import ./model { closure, identity, multiplied, prime_factors }
 
 // The subgroup that fixes all the nodes before this layer's. `carriers` has a member that takes the
 // layer's node to each place where it can go.
 type Layer { generators: List<List<Int>> = [], carriers: Map<Int, List<Int>> }
 
-pub fn group_order(generators: [List<Int>], size: Size) -> i128 {
+pub fn order_in_primes(generators: [List<Int>], size: Size) -> List<Int> {
   var layers =
     List.filled_by(size, node => Layer { carriers: Map.of_pairs([(node, identity(size))]) })
   for generator in generators { add(edit layers, 0, generator) }
-  var order: i128 = 1
-  for layer in layers { order *= layer.carriers.size }
-  order
+  prime_factors(layers.map(layer => Int(layer.carriers.size)))
 }
 
 fn then(first: [Int], second: [Int]) -> List<Int> { first.map(node => second[node]) }
@@ -52,5 +50,5 @@ fn add(edit layers: List<Layer>, node: Size, generator: [Int]) {
 
 test "the order is the number of products" (keys: List<[u8; 5]>) {
   generators = keys.first_items(3).map(key => identity(5).sorted_by(node => key[node]))
-  expect group_order(generators, 5) == closure(generators, 5).size
+  expect multiplied(order_in_primes(generators, 5)) == closure(generators, 5).size
 }

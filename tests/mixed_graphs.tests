@@ -12,7 +12,7 @@ import ./families {
   random_latin_square, rooks, shrikhande, switched_triangular, union,
 }
 import ./model { Link, Sketch, identity }
-import ./survey { survey }
+import ./survey { survey, survey_in_primes }
 
 fn painted(sketch: Sketch, colour_of: fn(Int) -> Int) -> Sketch {
   Sketch { ..sketch, colours: identity(sketch.colours.size).map(node => colour_of(node)) }
@@ -98,17 +98,23 @@ fn expect_right_answers(shape: Shape, is_directed: Bool, seed: Int) {
   bare = skeleton(shape, edit rng)
   sketch = dressed(bare, is_directed, edit rng).shuffled(edit rng)
   backtracker = Backtracker.new(sketch)
-  (_, order) = survey(sketch, 3)
-  expect order == backtracker.symmetry_count()
+  (_, primes) = survey_in_primes(sketch, 3)
+  expect primes == backtracker.count_in_primes()
   expect sketch.graph().canonicalise().orbits == backtracker.orbits()
 
   // The dressing would test little if it broke the skeleton's symmetries.
-  expect order % survey(bare, 1).1 == 0
+  (_, needed) = survey_in_primes(bare, 1)
+  expect needed.all(prime => primes.count(p => p == prime) >= needed.count(p => p == prime))
 }
 
 test "mixed graphs of every shape agree with backtracking" {
   set_time_limit(120s)
   expect_right_answers(each(Shape.all), each(false, true), each(0..4))
+}
+
+test "a dressing that joins all of 36 nodes alike agrees with backtracking" {
+  set_time_limit(120s)
+  expect_right_answers(:latin, false, 3_800_582_954)
 }
 
 test "random mixed graphs agree with backtracking" (shape: Shape, is_directed: Bool, seed: u32) {

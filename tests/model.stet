@@ -84,6 +84,29 @@ pub fn closure(generators: [List<Int>], size: Size) -> Set<List<Int>> {
   all
 }
 
+// The prime factors of a product, in order. They stand for a group's order where it may be too
+// large for an i128, as 34 factorial is.
+pub fn prime_factors(numbers: [Int]) -> List<Int> {
+  var primes = List<Int>()
+  for number in numbers {
+    var rest = number
+    for divisor in 2..=number {
+      while rest % divisor == 0 {
+        primes.push(divisor)
+        rest /= divisor
+      }
+    }
+  }
+
+  primes.sorted()
+}
+
+pub fn multiplied(numbers: [Int]) -> i128 {
+  var product: i128 = 1
+  for number in numbers { product *= number }
+  product
+}
+
 // The graph that has each of the possible links whose bit is set.
 pub fn subset(is_directed: Bool, size: Size, possible: [Link], bits: Int) -> Sketch {
   chosen = identity(possible.size).filter(i => ((bits >> i) & 1) == 1)

@@ -2,14 +2,19 @@
 
 import graphform { Form }
 import random
-import ./group_order { group_order }
-import ./model { Sketch, identity, sketch_of }
+import ./group_order { order_in_primes }
+import ./model { Sketch, identity, multiplied, sketch_of }
 
 // Checks that several numberings agree, and that their generators are symmetries and have the
 // orbits that are returned. Returns the form, and the order of the group that they generate.
 pub fn survey(sketch: Sketch, numberings: Size = 4) -> (Form<Int, Int>, i128) {
+  (form, primes) = survey_in_primes(sketch, numberings)
+  (form, multiplied(primes))
+}
+
+pub fn survey_in_primes(sketch: Sketch, numberings: Size) -> (Form<Int, Int>, List<Int>) {
   size = sketch.colours.size
-  var rng = random.new(size), answers = Set<(Form<Int, Int>, i128)>()
+  var rng = random.new(size), answers = Set<(Form<Int, Int>, List<Int>)>()
   for _ in 0..numberings {
     shuffled = sketch.shuffled(edit rng)
     found = shuffled.graph().canonicalise()
@@ -23,7 +28,7 @@ pub fn survey(sketch: Sketch, numberings: Size = 4) -> (Form<Int, Int>, i128) {
     }
 
     expect found.orbits == smallest_reachable(generators, size)
-    answers.add((found.form, group_order(generators, size)))
+    answers.add((found.form, order_in_primes(generators, size)))
   }
 
   expect answers.size == 1
