@@ -55,3 +55,20 @@ test "kinds and classes don't depend on the numbering" (
     }
   }
 }
+
+test "a certificate has the place and the whole kind of every arc" (
+  is_directed: Bool,
+  triples: List<(Small, Small, Small)>,
+) {
+  network = encode_triples(is_directed, triples).network
+  order: List<u32> = each([0, 1, 2], [2, 0, 1], [1, 0, 2])
+  var expected = List<(Int, Int)>()
+  for node in order {
+    for place, other in order {
+      if kind(network, other, node) is some(found) { expected.push((place, found)) }
+    }
+  }
+
+  expect network.certificate(order).map(entry => (Int(entry >> 32), Int(u32.wrap(entry))))
+    == expected
+}
