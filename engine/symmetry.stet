@@ -86,22 +86,15 @@ pub fn orbits_of(generators: [Symmetry], size: Size) -> List<Int> {
   }
 
   spec joined = orbits
-  var smallest = List<Int>()
-  for node in 0..size {
-    invariant smallest.size == node and every done in 0..node {
-      smallest[done] == joined.smallest_in_set(done) and 0 <= smallest[done] <= done
-    }
-
+  List.filled_by(size, node => {
     invariant every k: Int { orbits.smallest_in_set(k) == joined.smallest_in_set(k) }
 
-    smallest.push(orbits.find(node))
-  }
-
-  smallest
+    Int(orbits.find(node))
+  })
 }
 
 // Whether `orbits` has, for each node, the smallest one that the generators can carry it to. No
-// generator takes a node out of its orbit, and no smaller set of nodes has that property.
+// generator takes a node out of its orbit, and no orbit can be cut in two so that this stays true.
 pub spec fn are_orbits(orbits: [Int], generators: [Symmetry], size: Int) -> Bool {
   orbits.size == size
     and (every node, smallest in orbits { 0 <= smallest <= node })
