@@ -22,6 +22,7 @@ pub fn survey_in_primes(sketch: Sketch, numberings: Size) -> (Form<Int, Int>, Li
 
     generators =
       found.generators.map(generator => identity(size).map(node => generator.image(node)))
+    expect not generators.has(identity(size)) and generators.size < max(size, 1)
     for images in generators {
       expect images.sorted() == identity(size)
       expect shuffled.moved(images) == shuffled.moved(identity(size))
