@@ -34,6 +34,21 @@ pub fn relabelling_gives_the_form(graph: Graph<Int, Int>) -> Bool {
   relabelled == found.form.graph
 }
 
+// A graph with Int colours is only ever refused for its size, or for the limit that it was given.
+pub fn only_limits_refuse_a_graph(graph: Graph<Int, Int>, work_limit: Size) -> Bool {
+  claim result
+
+  _ = graph.canonicalise(work_limit) catch problem {
+    return match problem {
+      :work_limit_exceeded(limit) => limit == work_limit
+      :too_large => max(graph.colours.size, graph.edges.size) > 1 << 30
+      :unordered_node_colours | :unordered_edge_colours => false
+    }
+  }
+
+  true
+}
+
 // The order in which a graph's edges were added doesn't show once it's relabelled.
 pub fn edge_order_is_ignored(a: Graph<Int, Int>, b: Graph<Int, Int>, images: [Int]) -> Bool {
   proved require a.is_directed == b.is_directed, a.colours == b.colours

@@ -14,6 +14,14 @@ pub fn ranks<T>(items: [T], same: fn(T, T) -> Bool, before: fn(T, T) -> Bool) ->
     }
   }
 
+  // An ordering is only refused if it's at fault.
+  claim if is_strict_weak_order(items, before)
+      and (every a in items {
+        every b in items { same(a, b) == (not before(a, b) and not before(b, a)) }
+      }) {
+    result is not none
+  }
+
   var result = List.filled(items.size, u32(0)), rank: u32 = 0
   sorted = items.sorted_indexes(before)
   for place, index in sorted {
