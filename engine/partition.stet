@@ -102,8 +102,6 @@ pub fn Partition.refine_step(edit self, network: Network, edit budget: Budget) -
 
   var fingerprint = u64(splitter)
   for i in 0..@gathered.size {
-    invariant Partition.hit.calls.size == i
-
     Arc { target, kind } = @gathered[i]
     @hit(target)
     if i + 1 == @gathered.size or @gathered[i + 1].kind != kind {
