@@ -52,9 +52,9 @@ the same version of this package.
 ## The work limit
 Hard graphs can take exponential time, so a search that needs more than `work_limit` steps fails
 with `:work_limit_exceeded`. A step is roughly one visit to a node or an edge, and the default of a
-billion takes about 5 to 20 seconds. The count is the same on every run, but depends on how the graph
-is numbered. It leaves out the sorting before and after the search. A graph with over 2^30 nodes or
-edges fails with `:too_large`.
+billion takes about 5 to 30 seconds. The count is the same on every run, but depends on how the graph
+is numbered. It includes checking the generators, and leaves out the sorting before and after the
+search. A graph with over 2^30 nodes or edges fails with `:too_large`.
 
 These times are from bench/main.stet, on one core:
 
@@ -71,21 +71,41 @@ It's slowest where a deep search keeps meeting nodes that look alike but aren't.
 Cai-Fürer-Immerman graph of 8,000 nodes can exceed the default limit.
 
 ## What's proved
-The proofs are for Int colours, and for calls that return an answer.
+The proofs are for Int colours and their `<`. They say nothing about a call that panics, and they
+rely on the claims of Stet's own libraries. The laws about several calls are in proved.stet.
+- `add_node` and `add_edge` add exactly what you ask for, and change nothing else. An edge is refused
+  exactly when an end is missing, and then the graph stays as it was.
 - The form is your graph, renumbered by the returned relabelling, with every colour, direction and
-  parallel edge. That the search's order has each node once is checked on every call.
-- So two graphs with equal forms are isomorphic (proved.stet).
-- `relabelled` renumbers a graph in the same way, and refuses exactly the lists that aren't
-  permutations of its nodes.
-- An answer's `work` is never over the limit.
+  parallel edge. So two graphs with equal forms are isomorphic.
+- A form's edges are sorted, and `graph.relabelled(relabelling) == form.graph`.
+- `relabelled` refuses exactly the lists that aren't permutations of the nodes, and its result doesn't
+  depend on the order in which the edges were added.
+- The orbits are exactly those of the returned generators, each named by its smallest node. So two
+  nodes never share an orbit unless some symmetry carries one to the other.
+- An answer's `work` is never over the limit, and a search that runs out of steps never gives an
+  answer. `canonicalise` only fails if it ran out of steps or the graph is too large.
+- Three parts of the search count at least a step for each neighbour that they visit: refining,
+  cutting a graph into pieces, and writing out a leaf. That the rest is counted is only tested.
+
+## What's checked on every call
+The search itself isn't proved. Its answers are checked instead, for every type of colour, and the
+call panics if one is wrong. Only a bug in this package could cause that.
+- Each generator maps your graph onto itself. It's proved that no other gets past this check.
+- The search's order has each node once.
+- Indexes and arithmetic that the compiler couldn't prove.
+
+The check on generators visits the edges of each node that they move. It adds up to about a tenth to
+most of the benchmark's times, and doubles that of a dense graph with hundreds of large generators.
 
 ## What's only tested
-- Isomorphic graphs get equal forms, and a form's edges are sorted. The tests shuffle graphs, compare
-  small ones with a model that tries every permutation, and count the forms of all graphs of up to
-  six nodes.
-- The generators are symmetries and generate them all, and the orbits are exact. Small graphs are
-  compared with the model, and the groups of hard ones with their known sizes.
-- The search finishes on the graphs above, and fails only when it needs more steps than the limit.
-- Building a graph, and the checks on orderings.
+- Isomorphic graphs get equal forms. The tests shuffle graphs, compare small ones with a model that
+  tries every permutation, and count the forms of all graphs of up to six nodes.
+- The generators generate all the symmetries, and so no orbit is too small. Small graphs are compared
+  with that model. Hard ones of up to about 60 nodes, which mix colours, loops, parallel edges and
+  directions, are compared with a backtracking model. Larger ones have groups of known sizes.
+- The limit bounds the time. test/work.py measures what the search really does for each step that it
+  counts, on graphs that stress its different parts, and other tests pin the counts.
+- The checks above never panic, and the search finishes on the benchmark's graphs.
+- Colours of other types, your own orderings, and the refusal of one that ties unequal colours.
 
-Indexes and arithmetic that the compiler couldn't prove are checked as the program runs.
+No test has a graph that's large enough to fail with `:too_large`.

@@ -173,7 +173,8 @@ pub data Canonical<N: Owned, E: Owned> {
   generators: List<Symmetry>,
   // For each node of the input graph, the smallest node that a symmetry can carry it to.
   orbits: List<Int>,
-  // The steps that the search took, which is the smallest `work_limit` that allows this call.
+  // The steps taken to search and to check the generators. It's the smallest `work_limit` that
+  // allows this call.
   work: Size,
 }
 
