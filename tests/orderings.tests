@@ -1,6 +1,8 @@
 // What happens when the caller's ordering isn't one.
 
-import ./model { Sketch }
+import graphform { Graph }
+import random
+import ./model { Sketch, identity, permutations }
 
 // Rock, paper and scissors.
 fn is_beaten_by(a: Int, b: Int) -> Bool { (a + 1) % 3 == b }
@@ -12,4 +14,101 @@ test "an ordering that goes round in a circle is refused" {
 
   loops = Sketch { colours: [0], links: colours.map(colour => (0, 0, colour)) }.graph()
   expect loops.canonicalise_with((a, b) => a < b, is_beaten_by) fails :unordered_edge_colours
+}
+
+type Colour = Int where 0 <= it < 5
+
+// Any relation between the colours. It's the order of their keys, but for the pairs that are
+// flipped.
+data Relation { keys: [u8; 5], flipped: List<(Colour, Colour)> }
+
+fn Relation.holds(self, a: Int, b: Int) -> Bool {
+  ((@keys[a], a) < (@keys[b], b)) != @flipped.any(pair => pair.0 == a and pair.1 == b)
+}
+
+// Whether the colours can be lined up so that each comes before just those that follow it.
+fn Relation.lines_up(self, colours: [Int]) -> Bool {
+  distinct = Set.of(colours).keys()
+  permutations(distinct.size).any(places => every i in 0..distinct.size {
+    every j in 0..distinct.size {
+      i == j or @holds(distinct[i], distinct[j]) == (places[i] < places[j])
+    }
+  })
+}
+
+// The tests' graphs have the same colours on their nodes as on their loops, in another order.
+fn lone_nodes(colours: [Int]) -> Sketch {
+  links = identity(colours.size).map(node => (node, node, colours[colours.size - 1 - node]))
+  Sketch { colours: colours.list(), links }
+}
+
+fn expect_refusal_or_right_answers(relation: Relation, colours: [Int], seed: Int) {
+  var rng = random.new(seed)
+  sketch = lone_nodes(colours)
+  graph = sketch.graph()
+  if not relation.lines_up(colours) {
+    expect graph.canonicalise_with(
+      (a, b) => relation.holds(a, b),
+      (a, b) => a < b,
+    ) fails :unordered_node_colours
+    expect graph.canonicalise_with(
+      (a, b) => a < b,
+      (a, b) => relation.holds(a, b),
+    ) fails :unordered_edge_colours
+    return
+  }
+
+  found = [graph, sketch.shuffled(edit rng).graph()].map(
+    each => each.canonicalise_with((a, b) => relation.holds(a, b), (a, b) => relation.holds(a, b))
+  )
+
+  expect found[0].form == found[1].form
+  expect found[0].orbits == graph.canonicalise().orbits
+}
+
+test "any relation gives the right answers if it orders the colours, and else is refused" (
+  keys: [u8; 5],
+  swapped: List<(Colour, Colour)>,
+  flipped: (Colour, Colour)?,
+  colours: List<Colour>,
+  seed: u32,
+) {
+  // Swapping a pair keeps just one of the two first, so only a circle can give it away.
+  var relation = Relation { keys, flipped: swapped + swapped.map(((a, b)) => (b, a)) }
+  if flipped is some(pair) { relation.flipped.push(pair) }
+  expect_refusal_or_right_answers(relation, colours.map(colour => Int(colour)), seed)
+}
+
+test "among 64 colours, any one pair that's the wrong way round is noticed" {
+  set_time_limit(120s)
+  graph = lone_nodes(identity(64)).graph()
+  for high in 2..64 {
+    for low in 0..high - 1 {
+      expect graph.canonicalise_with(
+        (a, b) => (a < b) != (min(a, b) == low and max(a, b) == high),
+        (a, b) => a < b,
+      ) fails :unordered_node_colours
+    }
+  }
+}
+
+test "an ordering that puts another colour between two equal ones is refused" {
+  var graph = Graph<Set<Int>, ()>.undirected()
+  for members in [[1, 4], [2, 3], [4, 1]] { _ = graph.add_node(Set.of(members)) }
+  expect graph.canonicalise_with(
+    (a, b) => a.keys() < b.keys(),
+    (_, _) => false,
+  ) fails :unordered_node_colours
+  expect graph.canonicalise_with(
+    (a, b) => a.keys().sorted() < b.keys().sorted(),
+    (_, _) => false,
+  ).orbits == [0, 1, 0]
+}
+
+test "a NaN colour is refused, and the two zeros are one colour" {
+  var graph = Graph<F64, ()>.undirected()
+  for colour in [0.0, 1.0, -0.0] { _ = graph.add_node(colour) }
+  expect graph.canonicalise().orbits == [0, 1, 0]
+  _ = graph.add_node(0.0 / 0.0)
+  expect graph.canonicalise() fails :unordered_node_colours
 }
