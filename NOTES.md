@@ -6,6 +6,9 @@
   swapping two parallel edges isn't one.
 - **What if an ordering ties two colours that aren't equal?** Treating them as one colour would give
   isomorphic graphs unequal forms, so the call is refused.
+- **How far should an ordering be checked?** One that goes round in a circle gives wrong answers, and
+  finding every circle takes quadratic time. So all pairs are compared for up to 64 distinct colours,
+  and beyond that only neighbours. A million colours would need a trillion comparisons.
 
 ## Rules that must always hold
 1. Two graphs that differ in shape or in colours never get the same form.

@@ -44,10 +44,14 @@ demo/main.stet is a longer example, whose colours are a variant.
 | `orbits` | For each of your nodes, the smallest node in its orbit. |
 | `work` | The steps that the search took. |
 
-An ordering has to be total. One that ties two unequal colours, or a NaN colour, fails with
-`:unordered_node_colours` or `:unordered_edge_colours`. One that isn't transitive may go unnoticed,
-and give isomorphic graphs different forms. Only compare forms that came from the same orderings and
-the same version of this package.
+An ordering has to be total. If it ties two of the graph's unequal colours or goes round in a circle,
+or a colour is NaN, canonicalising fails with `:unordered_node_colours` or `:unordered_edge_colours`.
+Two faults can go unnoticed, and give isomorphic graphs different forms, or orbits that are too small:
+- an ordering that isn't transitive, in a graph with over 64 distinct node colours or edge colours
+- an ordering that tells equal colours apart, as one that reads a Set's members unsorted does
+
+Only compare forms that came from the same orderings and the same version of this package.
+`relabelled` and `relabelled_with` don't check the ordering.
 
 ## The work limit
 Hard graphs can take exponential time, so a search that needs more than `work_limit` steps fails
@@ -106,6 +110,6 @@ most of the benchmark's times, and doubles that of a dense graph with hundreds o
 - The limit bounds the time. test/work.py measures what the search really does for each step that it
   counts, on graphs that stress its different parts, and other tests pin the counts.
 - The checks above never panic, and the search finishes on the benchmark's graphs.
-- Colours of other types, your own orderings, and the refusal of one that ties unequal colours.
+- Colours of other types, your own orderings, and the refusal of one that isn't total.
 
 No test has a graph that's large enough to fail with `:too_large`.

@@ -108,7 +108,8 @@ pub fn Graph.relabelled<N: Owned + Copy, E: Owned + Copy + Ordered>(
   @relabelled_with(relabelling, (a, b) => a < b)
 }
 
-// Like `relabelled`, for edge colours that are ordered by `edge_before` and not by `<`.
+// Like `relabelled`, for edge colours that are ordered by `edge_before` and not by `<`. It doesn't
+// check the ordering, and parallel edges that it ties stay in the order they were added in.
 pub fn Graph.relabelled_with<N: Owned + Copy, E: Owned + Copy>(
   self,
   relabelling: [Int],
@@ -188,8 +189,8 @@ Problem is Shown {
   fn text(self) -> Text {
     match self {
       :work_limit_exceeded(limit) => "the search exceeded its work_limit of {limit} steps"
-      :unordered_node_colours => "the ordering ties node colours that aren't equal"
-      :unordered_edge_colours => "the ordering ties edge colours that aren't equal"
+      :unordered_node_colours => "the node colours aren't in a total order"
+      :unordered_edge_colours => "the edge colours aren't in a total order"
       :too_large => "a graph can have at most {network.max_size} nodes, and as many edges"
     }
   }
@@ -214,8 +215,8 @@ pub fn Graph.canonicalise<N: Owned + Copy + Ordered, E: Owned + Copy + Ordered>(
 }
 
 // Like `canonicalise`, for colours that have no `<`, such as variants. Each function says whether
-// its first colour comes before its second, and has to be a total order. Only compare forms that
-// were made with the same orderings.
+// its first colour comes before its second, and has to be a total order that treats equal colours
+// alike. Only compare forms that were made with the same orderings.
 pub fn Graph.canonicalise_with<N: Owned + Copy + Equal, E: Owned + Copy + Equal>(
   self,
   node_before: fn(N, N) -> Bool,

@@ -47,7 +47,7 @@ test "each failure says what was wrong" {
   expect "{NoSuchNode { node: -1 }}" == "the graph has no node -1"
   expect "{InvalidRelabelling {}}"
     == "a relabelling must list each of the graph's nodes exactly once"
-  expect "{Problem.unordered_node_colours}" == "the ordering ties node colours that aren't equal"
-  expect "{Problem.unordered_edge_colours}" == "the ordering ties edge colours that aren't equal"
+  expect "{Problem.unordered_node_colours}" == "the node colours aren't in a total order"
+  expect "{Problem.unordered_edge_colours}" == "the edge colours aren't in a total order"
   expect "{Problem.too_large}" == "a graph can have at most 1073741824 nodes, and as many edges"
 }

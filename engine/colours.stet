@@ -1,8 +1,12 @@
 // Replaces colours of any type by small numbers, so that the search never has to compare them.
 
+// Only comparing every pair can show that an ordering has no circle, and that takes quadratic time.
+// So it's done for this many distinct items, and any more are only compared with their neighbours.
+const max_fully_checked = 64
+
 // Returns each item's rank, which is the number of distinct items that come before it. Returns
-// none if `before` puts neither or both of two distinct neighbours first, or an item isn't the same
-// as itself, as a NaN isn't. The ranks would then depend on the order of the list.
+// none if it finds that `before` isn't a total order, or an item isn't the same as itself, as a NaN
+// isn't. The ranks would then depend on the order of the list.
 pub fn ranks<T>(items: [T], same: fn(T, T) -> Bool, before: fn(T, T) -> Bool) -> List<u32>? {
   claim if result is some(found) {
     found.size == items.size and every rank in found { rank < items.size }
@@ -23,11 +27,13 @@ pub fn ranks<T>(items: [T], same: fn(T, T) -> Bool, before: fn(T, T) -> Bool) ->
   }
 
   var result = List.filled(items.size, u32(0)), rank: u32 = 0
+  var lower = List<Int>()  // The place of an item of each lower rank that's still to be compared.
   sorted = items.sorted_indexes(before)
   for place, index in sorted {
     invariant result.size == items.size and rank <= max(place - 1, 0)
     invariant place == 0 or result[sorted[place - 1]] == rank
     invariant every i in 0..place { result[sorted[i]] <= rank }
+    invariant every i in lower { 0 <= i < place }
     invariant every i in 0..place {
       every j in 0..place {
         result[sorted[i]] != result[sorted[j]] or same(items[sorted[i]], items[sorted[j]])
@@ -36,12 +42,15 @@ pub fn ranks<T>(items: [T], same: fn(T, T) -> Bool, before: fn(T, T) -> Bool) ->
 
     item = items[index]
     if not same(item, item) { return none }
-    if place > 0 {
-      previous = items[sorted[place - 1]]
-      if not same(previous, item) {
-        if not before(previous, item) or before(item, previous) { return none }
-        rank += 1
+    if place > 0 and not same(items[sorted[place - 1]], item) {
+      if rank >= max_fully_checked { lower.clear() }
+      lower.push(place - 1)
+      for i in lower {
+        other = items[sorted[i]]
+        if same(other, item) or not before(other, item) or before(item, other) { return none }
       }
+
+      rank += 1
     }
 
     result[index] = rank
