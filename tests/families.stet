@@ -40,6 +40,14 @@ pub fn corona(base: Sketch, ornament: Sketch) -> Sketch {
   result
 }
 
+// Adds some hubs, and joins the graph's nodes to each of them in turn.
+pub fn with_hubs(sketch: Sketch, hubs: Size) -> Sketch {
+  size = sketch.colours.size
+  var result = union([sketch, plain(hubs, [])])
+  for node in 0..size { result.links.push((node, size + node % hubs, 0)) }
+  result
+}
+
 // Joins each node of one graph to the same node of the other.
 pub fn linked(a: Sketch, b: Sketch) -> Sketch {
   var result = union([a, b])
