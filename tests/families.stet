@@ -40,10 +40,10 @@ pub fn corona(base: Sketch, ornament: Sketch) -> Sketch {
   result
 }
 
-// Adds some hubs, and joins the graph's nodes to each of them in turn.
+// Adds some hubs, of a colour of their own, and joins the graph's nodes to each of them in turn.
 pub fn with_hubs(sketch: Sketch, hubs: Size) -> Sketch {
   size = sketch.colours.size
-  var result = union([sketch, plain(hubs, [])])
+  var result = union([sketch, Sketch { colours: List.filled(hubs, -1), links: [] }])
   for node in 0..size { result.links.push((node, size + node % hubs, 0)) }
   result
 }
