@@ -68,7 +68,7 @@ These times are from bench/main.stet, on one core:
 | Random | 1,000,000 | 3,000,000 | 1.6 s |
 | Complete binary tree | 1,048,575 | 1,048,574 | 2.0 s |
 | Random, of degree 3 | 50,000 | 75,000 | 0.5 s |
-| Cai-Fürer-Immerman | 4,000 | 6,000 | 0.8 s |
+| Cai-Fürer-Immerman | 4,000 | 6,000 | 0.9 s |
 | Random Latin square | 400 | 11,400 | 0.8 s |
 
 It's slowest where a deep search keeps meeting nodes that look alike but aren't. A

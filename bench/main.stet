@@ -6,6 +6,7 @@ import random { Rng }
 import ../tests/families {
   binary_tree, cfi, complement, complete, corona, cycle, hypercube, latin_square, paley, plain,
   product, projective_plane, random_cubic, random_latin_square, rooks, shrikhande, star, union,
+  with_hubs,
 }
 import ../tests/model { Sketch, identity }
 
@@ -83,6 +84,11 @@ fn main() {
   measure("projective plane", (edit _) => projective_plane(13))
   measure("cfi", (edit rng) => cfi(random_cubic(400, edit rng), 1))
   measure("complement of cfi", (edit rng) => complement(cfi(random_cubic(400, edit rng), 1)))
+  measure(
+    "uneven pieces",
+    (edit _) => with_hubs(union(List.filled_by(100, i => cycle(4 + 2 * i)) + [cycle(20_000)]), 2),
+  )
+
   measure("look-alike pieces", (edit _) => complement(union(List.filled_by(60, i => if i % 3 == 0 {
     rooks(4)
   } else {

@@ -82,6 +82,13 @@ pub fn Partition.individualise(edit self, node: u32) {
   _ = @split_hit_cells(0)
 }
 
+// Splits each cell into the nodes that aren't listed and those that are. If they're one piece of an
+// equitable partition, it stays equitable.
+pub fn Partition.separate(edit self, nodes: [u32]) {
+  for node in nodes { @hit(node) }
+  _ = @split_hit_cells(0)
+}
+
 // Splits every cell by its arcs from the next splitter, and returns a fingerprint of what happened.
 // Returns none if there's nothing left to do.
 pub fn Partition.refine_step(edit self, network: Network, edit budget: Budget) -> u64? {

@@ -22,6 +22,25 @@ pub fn Pieces.network_of(self, piece: Size) -> Network {
   @rows.rows(@starts[piece], @starts[piece + 1])
 }
 
+// The piece that has more nodes than all the others together, if there is one.
+pub fn Pieces.main_piece(self) -> Size? {
+  for piece in 0..@size() {
+    if 2 * @nodes_of(piece).size > @nodes.size { return piece }
+  }
+
+  none
+}
+
+// Like `split`, but returns none as soon as it's clear that there's only one piece.
+pub fn split_if_divided(network: Network, partition: Partition, edit budget: Budget) -> Pieces? {
+  require not partition.is_discrete()
+  claim if succeeds { Budget.spend never failed }
+
+  budget.spend(network.size())
+  unsettled = partition.order.count(node => partition.cell_size(partition.cell_of(node)) > 1)
+  split(network, partition, unsettled - 1, edit budget)
+}
+
 // Gives up, and returns none, if any piece has more than `max_piece` nodes.
 pub fn split(
   network: Network,

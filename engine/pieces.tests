@@ -28,3 +28,8 @@ test "an octahedron falls into its three opposite pairs" {
 test "a kind that reaches exactly half of a cell is kept" {
   expect pieces_of(true, 7, [1, 2, 4], 7) is some(all) and all.network_of(0).arcs.size == 7 * 6
 }
+
+test "a main piece has more than half the nodes" {
+  expect pieces_of(false, 10, [1], 10) is some(one) and one.main_piece() == 0
+  expect pieces_of(false, 10, [2], 10) is some(two) and two.main_piece() is none
+}

@@ -8,15 +8,24 @@
 // that's been explored is skipped. Every leaf is compared with the first, so each level of the
 // first path ends up with the whole orbit of its first child. The symmetries then generate the
 // group.
+//
+// A path also ends where the network has fallen into small pieces, which are solved one by one.
+// While one piece is most of what's left, the search picks its cells from that one alone. Branching
+// in the others too would try every combination of their choices.
 
 import graph { UnionFind }
 import ./budget { Budget }
 import ./network { Network }
 import ./partition { Partition }
+import ./pieces
 import ./solver { Solution }
 import ./stabiliser { Stabiliser }
 import ./symmetry { Symmetry }
 import ./trace { Trace }
+
+// For each node, whether it was in the main piece when the path last looked for pieces. All the
+// nodes of a cell agree.
+type Focus = Frozen<List<Bool>>
 
 // A node of the search tree, on the path that's being explored.
 type Level {
@@ -25,6 +34,7 @@ type Level {
   mark: Size,
   trace_size: Size,
   is_on_first_path: Bool,
+  focus: Focus,
   siblings: Siblings? = none,  // Most levels only ever try one child, so these are listed late.
 }
 
@@ -56,52 +66,97 @@ pub fn solve(network: Network, take partition: Partition, edit budget: Budget) -
   claim if succeeds { Budget.spend never failed }
 
   var search = Search { partition, stabiliser: Stabiliser.new(network.size()) }
-  search.open_level(edit budget)
+  search.focus_on(search.partition.order, edit budget)
   while not search.levels.is_empty() {
     child = search.next_child(edit budget) else {
       _ = search.levels.pop()
       continue
     }
 
-    if not search.descend(network, child, edit budget) { continue }
-    if search.solve_as_leaf(network, edit budget) is some(solution) {
-      search.visit_leaf(network, solution, edit budget)
-    } else {
-      search.open_level(edit budget)
-    }
+    if search.descend(network, child, edit budget) { search.visit(network, edit budget) }
   }
 
   best = search.best else panic("every path ends at a leaf")
   Solution { order: best.order, generators: search.generators }
 }
 
-fn Search.open_level(edit self, edit budget: Budget) {
-  cell = @first_largest_cell(edit budget)
+// Opens a level at the end of the path, unless that's a leaf.
+// allow(may-not-terminate): it only recurses on pieces of at most half the network.
+fn Search.visit(edit self, network: Network, edit budget: Budget) {
+  claim if succeeds { Budget.spend never failed }
+
+  if @partition.is_discrete() {
+    @visit_leaf(network, Solution { order: @partition.order }, edit budget)
+    return
+  }
+
+  // Looking for pieces costs as much as a leaf, so it waits for a depth that's a power of two, or
+  // for the main piece to be settled.
+  depth = @levels.size
+  if (depth & (depth - 1)) != 0 and @next_cell(@levels[depth - 1], edit budget) is some(cell) {
+    @open_level(cell, @levels[depth - 1].focus)
+    return
+  }
+
+  all = pieces.split_if_divided(network, @partition, edit budget) else {
+    @focus_on(@partition.order, edit budget)
+    return
+  }
+
+  // The pieces are solved again at each leaf, so that only pays if they're all much smaller.
+  if all.main_piece() is some(piece) {
+    @partition.separate(all.nodes_of(piece))
+    @focus_on(all.nodes_of(piece), edit budget)
+  } else {
+    @visit_leaf(network, solver.solve_pieces(all, @partition, edit budget), edit budget)
+  }
+}
+
+// Opens a level in the main piece, whose nodes have cells of their own. Looking for the piece has
+// paid for this.
+fn Search.focus_on(edit self, nodes: [u32], edit budget: Budget) {
+  var flags = List.filled(@partition.order.size, false)
+  for node in nodes { flags[node] = true }
+  focus = Frozen.of(flags)
+  cell = @largest_cell(focus, 0, nodes.size, edit budget)
+    else panic("the main piece has most of some cell")
+
+  @open_level(cell, focus)
+}
+
+fn Search.open_level(edit self, cell: u32, take focus: Focus) {
   @levels.push(Level {
     cell,
     cell_size: @partition.cell_size(cell),
     mark: @partition.mark(),
     trace_size: @trace.size(),
     is_on_first_path: @first is none,
+    focus,
   })
 }
 
 // Large cells give refinement the most to work with, which keeps the tree shallow.
-fn Search.first_largest_cell(self, edit budget: Budget) -> u32 {
+fn Search.next_cell(self, parent: Level, edit budget: Budget) -> u32? {
   // Cells only shrink, so one as large as the parent's can't be beaten, and none comes before it.
-  if @levels.last() is some(parent) {
-    cell = largest_cell_from(@partition, parent.cell, parent.cell_size, edit budget)
-    if @partition.cell_size(cell) == parent.cell_size { return cell }
+  if @largest_cell(parent.focus, parent.cell, parent.cell_size, edit budget) is some(cell)
+      and @partition.cell_size(cell) == parent.cell_size {
+    return cell
   }
 
-  largest_cell_from(@partition, 0, @partition.order.size, edit budget)
+  @largest_cell(parent.focus, 0, @partition.order.size, edit budget)
 }
 
-fn largest_cell_from(partition: Partition, start: u32, enough: Size, edit budget: Budget) -> u32 {
-  var largest = start, cell = Int(start), steps = 0
-  while cell < partition.order.size and partition.cell_size(largest) < enough {
-    if partition.cell_size(cell) > partition.cell_size(largest) { largest = u32(cell) }
-    cell += partition.cell_size(cell)
+// The first of the largest cells in the focus from `start` on, unless they're all single nodes.
+fn Search.largest_cell(self, focus: Focus, start: u32, enough: Size, edit budget: Budget) -> u32? {
+  var largest: u32? = none, largest_size = 1, cell = Int(start), steps = 0
+  while cell < @partition.order.size and largest_size < enough {
+    size = @partition.cell_size(cell)
+    if size > largest_size and focus[@partition.order[cell]] {
+      largest = u32(cell)
+      largest_size = size
+    }
+
+    cell += size
     steps += 1
   }
 
@@ -177,16 +232,6 @@ fn Search.descend(edit self, network: Network, child: u32, edit budget: Budget) 
   }
 
   true
-}
-
-// The path ends where the partition is discrete, or the network has fallen into pieces. Looking for
-// pieces costs as much as a leaf, so it's only done at depths that are powers of two.
-// allow(may-not-terminate): it only recurses on pieces of at most half the network.
-fn Search.solve_as_leaf(self, network: Network, edit budget: Budget) -> Solution? {
-  if @partition.is_discrete() { return Solution { order: @partition.order } }
-  depth = @stabiliser.path.size
-  if (depth & (depth - 1)) != 0 { return none }
-  solver.solve_if_divided(network, @partition, edit budget)
 }
 
 fn Search.visit_leaf(edit self, network: Network, take solution: Solution, edit budget: Budget) {

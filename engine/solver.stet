@@ -29,21 +29,8 @@ pub fn solve(network: Network, partition: Partition, edit budget: Budget) -> Sol
   solve_pieces(all, partition, edit budget)
 }
 
-// Like `solve`, but returns none unless the network falls well apart. A search solves the pieces
-// again at each of its leaves, so this only pays if they're much smaller than the whole.
-pub fn solve_if_divided(network: Network, partition: Partition, edit budget: Budget) -> Solution? {
-  claim if succeeds { Budget.spend never failed }
-
-  budget.spend(network.size())
-  unsettled = partition.order.count(node => partition.cell_size(partition.cell_of(node)) > 1)
-  solve_pieces(
-    try pieces.split(network, partition, unsettled / 2, edit budget),
-    partition,
-    edit budget,
-  )
-}
-
-fn solve_pieces(all: Pieces, partition: Partition, edit budget: Budget) -> Solution {
+// Like `solve`, for a network that has been cut up already.
+pub fn solve_pieces(all: Pieces, partition: Partition, edit budget: Budget) -> Solution {
   claim if succeeds { Budget.spend never failed }
 
   // For each shape, the nodes of one copy after another, each in canonical order.

@@ -4,7 +4,7 @@ import graphform
 import random
 import ./families {
   binary_tree, cfi, complement, corona, cycle, plain, random_cubic, random_latin_square, rooks,
-  union,
+  union, with_hubs,
 }
 import ./model { Sketch, identity }
 
@@ -17,6 +17,7 @@ pub type Workload =
   | dense_pieces
   | pieces_at_each_leaf
   | deep_path_to_many_pieces
+  | main_piece_at_each_check
   | long_check
 
 fn sketch_of(workload: Workload) -> Sketch {
@@ -34,6 +35,8 @@ fn sketch_of(workload: Workload) -> Sketch {
       colours = identity(gadgets.colours.size).map(node => node / 10)
       corona(Sketch { ..gadgets, colours }, plain(2, []))
     }
+    :main_piece_at_each_check =>
+      with_hubs(union(List.filled_by(60, i => cycle(4 + 2 * i)) + [cycle(4000)]), 2)
     :long_check => complement(cfi(random_cubic(60, edit rng), 1))
   }
 }

@@ -10,8 +10,9 @@ test "each part of the search is charged as it was" {
     corona(cycle(7), cycle(5)),
     cfi(random_cubic(20, edit rng), 1),
     product(shrikhande(), complete(3)),
+    with_hubs(union([cycle(4), cycle(6), cycle(20)]), 2),
   ]
 
   expect sketches.map(sketch => Int(sketch.graph().canonicalise().work))
-    == [2075, 4709, 6629, 72_028, 12_256]
+    == [2075, 5088, 6647, 80_727, 13_685, 3038]
 }
