@@ -87,7 +87,8 @@ rely on the claims of Stet's own libraries. The laws about several calls are in 
 - The orbits are exactly those of the returned generators, each named by its smallest node. So two
   nodes never share an orbit unless some symmetry carries one to the other.
 - An answer's `work` is never over the limit, and a search that runs out of steps never gives an
-  answer. `canonicalise` only fails if it ran out of steps or the graph is too large.
+  answer. The search starts with exactly the steps that you allow, and `canonicalise` only fails if
+  it ran out of them or the graph is too large. That `work` is the steps it took is only tested.
 - Three parts of the search count at least a step for each neighbour that they visit: refining,
   cutting a graph into pieces, and writing out a leaf. That the rest is counted is only tested.
 

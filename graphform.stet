@@ -234,6 +234,7 @@ pub fn Graph.canonicalise_with<N: Owned + Copy + Equal, E: Owned + Copy + Equal>
 
   // All the work comes out of one budget, and running out of it is never hidden or made up.
   claim Budget.new.calls.size <= 1
+  claim before Budget.new(limit) { limit == work_limit }
   claim if succeeds { Budget.spend never failed }
   claim if fails :work_limit_exceeded(limit) { limit == work_limit and Budget.spend failed _ }
 

@@ -5,7 +5,11 @@ pub data OutOfWork {}
 pub type Budget { pub readonly limit: Size, pub readonly spent: Size }
   claim @spent <= @limit
 
-pub fn Budget.new(limit: Size) -> Budget { Budget { limit, spent: 0 } }
+pub fn Budget.new(limit: Size) -> Budget {
+  claim result.limit == limit, result.spent == 0
+
+  Budget { limit, spent: 0 }
+}
 
 pub fn Budget.spend(edit self, steps: Size) fails OutOfWork {
   claim fails == (old @spent + steps > @limit)
