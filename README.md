@@ -113,4 +113,5 @@ most of the benchmark's times, and doubles that of a dense graph with hundreds o
 - The checks above never panic, and the search finishes on the benchmark's graphs.
 - Colours of other types, your own orderings, and the refusal of one that isn't total.
 
-No test has a graph that's large enough to fail with `:too_large`.
+A graph with one node too many is tested to fail with `:too_large`. No test has too many edges, or a
+graph that's just within the limits, since those need tens of gigabytes.
