@@ -72,7 +72,10 @@ These times are from bench/main.stet, on one core:
 | Random Latin square | 400 | 11,400 | 0.8 s |
 
 It's slowest where a deep search keeps meeting nodes that look alike but aren't. A
-Cai-Fürer-Immerman graph of 8,000 nodes can exceed the default limit.
+Cai-Fürer-Immerman graph of 8,000 nodes can exceed the default limit. So can some graphs that are
+only large, such as a random one of degree 3 with 300,000 nodes, or the product of two stars of 300.
+There's no separate limit on memory. A search keeps every symmetry that it finds, and on a large graph
+can use over a gigabyte before the default limit stops it.
 
 ## What's proved
 The proofs are for Int colours and their `<`. They say nothing about a call that panics, and they
@@ -93,9 +96,10 @@ rely on the claims of Stet's own libraries. The laws about several calls are in 
   cutting a graph into pieces, and writing out a leaf. That the rest is counted is only tested.
 
 ## What's checked on every call
-The search itself isn't proved. Its answers are checked instead, for every type of colour, and the
-call panics if one is wrong. Only a bug in this package could cause that.
-- Each generator maps your graph onto itself. It's proved that no other gets past this check.
+The search itself isn't proved. These parts of its answer are checked, for every type of colour, and
+the call panics if one is wrong. Only a bug in this package could cause that. Nothing checks that the
+form is the canonical one, or that no generator is missing.
+- Each generator maps your graph onto itself. For Int colours, it's proved that no other gets past.
 - The search's order has each node once.
 - Indexes and arithmetic that the compiler couldn't prove.
 
@@ -108,6 +112,7 @@ most of the benchmark's times, and doubles that of a dense graph with hundreds o
 - The generators generate all the symmetries, and so no orbit is too small. Small graphs are compared
   with that model. Hard ones of up to about 60 nodes, which mix colours, loops, parallel edges and
   directions, are compared with a backtracking model. Larger ones have groups of known sizes.
+- No generator is the identity, and they're fewer than the nodes.
 - The limit bounds the time. test/work.py measures what the search really does for each step that it
   counts, on graphs that stress its different parts, and other tests pin the counts.
 - The checks above never panic, and the search finishes on the benchmark's graphs.
