@@ -48,6 +48,18 @@ pub fn with_hubs(sketch: Sketch, hubs: Size) -> Sketch {
   result
 }
 
+// Gives each hub a copy of `ornament`, and joins each two hubs through a node of another colour.
+// The graph stays in one piece until nearly every hub has been singled out.
+pub fn paired_hubs(hubs: Size, ornament: Sketch) -> Sketch {
+  var result = corona(plain(hubs, []), ornament)
+  for (a, b, _) in complete(hubs).links {
+    result.links.extend([(a, result.colours.size, 0), (b, result.colours.size, 0)])
+    result.colours.push(-1)
+  }
+
+  result
+}
+
 // Joins each node of one graph to the same node of the other.
 pub fn linked(a: Sketch, b: Sketch) -> Sketch {
   var result = union([a, b])
