@@ -4,9 +4,9 @@
 import graphform { Form }
 import random { Rng }
 import ../tests/families {
-  binary_tree, cfi, complement, complete, corona, cycle, hypercube, latin_square, paley, plain,
-  product, projective_plane, random_cubic, random_latin_square, rooks, shrikhande, star, union,
-  with_hubs,
+  binary_tree, cfi, complement, complete, corona, cycle, hypercube, latin_square, paired_hubs,
+  paley, plain, product, projective_plane, random_cubic, random_latin_square, rooks, shrikhande,
+  star, union, with_hubs,
 }
 import ../tests/model { Sketch, identity }
 
@@ -89,6 +89,7 @@ fn main() {
     (edit _) => with_hubs(union(List.filled_by(100, i => cycle(4 + 2 * i)) + [cycle(20_000)]), 2),
   )
 
+  measure("many choices", (edit _) => paired_hubs(40, union(List.filled_by(5, i => cycle(3 + i)))))
   measure("look-alike pieces", (edit _) => complement(union(List.filled_by(60, i => if i % 3 == 0 {
     rooks(4)
   } else {

@@ -12,6 +12,10 @@
 // A path also ends where the network has fallen into small pieces, which are solved one by one.
 // While one piece is most of what's left, the search picks its cells from that one alone. Branching
 // in the others too would try every combination of their choices.
+//
+// A path that has got ahead of the best leaf has no trace to prune by. If it took arbitrary
+// children, each of its levels would be improved on by another such path, and so on. So it looks
+// ahead for good children, which only changes the order in which the tree is explored.
 
 import graph { UnionFind }
 import ./budget { Budget }
@@ -57,6 +61,7 @@ type Search {
   trace: Trace = Trace.new(),
   first: Leaf? = none,
   best: Leaf? = none,
+  improvements: Size = 0,  // How often the best leaf has been beaten.
   generators: List<Symmetry> = [],
   orbits: UnionFind = UnionFind.new(),
 }
@@ -68,7 +73,7 @@ pub fn solve(network: Network, take partition: Partition, edit budget: Budget) -
   var search = Search { partition, stabiliser: Stabiliser.new(network.size()) }
   search.focus_on(search.partition.order, edit budget)
   while not search.levels.is_empty() {
-    child = search.next_child(edit budget) else {
+    child = search.next_child(network, edit budget) else {
       _ = search.levels.pop()
       continue
     }
@@ -165,18 +170,19 @@ fn Search.largest_cell(self, focus: Focus, start: u32, enough: Size, edit budget
 }
 
 // Goes back to the deepest level's partition, and picks its next child, if it has one.
-fn Search.next_child(edit self, edit budget: Budget) -> u32? {
+fn Search.next_child(edit self, network: Network, edit budget: Budget) -> u32? {
+  claim if succeeds { Budget.spend never failed }
+
   depth = @levels.size - 1
   edit level = @levels[depth]
   @partition.restore(level.mark)
   @trace.truncate(level.trace_size)
-  members = @partition.members(level.cell)
-  previous = @stabiliser.path.get(depth) else return members[0]
+  previous = @stabiliser.path.get(depth) else return @first_child(network, edit budget)
   @stabiliser.truncate(depth)
 
   if level.siblings is none {
-    budget.spend(members.size)
-    nodes = members.sorted()
+    budget.spend(level.cell_size)
+    nodes = @partition.members(level.cell).sorted()
     level.siblings = Siblings { nodes, first: index_of(nodes, previous) }
   }
 
@@ -198,6 +204,38 @@ fn Search.next_child(edit self, edit budget: Budget) -> u32? {
   }
 
   none
+}
+
+// Any child will do, but a path that's ahead takes the one with the greatest trace among a few.
+// They may all be equivalent, so it only tries more as more paths turn out to be wasted.
+fn Search.first_child(edit self, network: Network, edit budget: Budget) -> u32 {
+  edit level = @levels[@levels.size - 1]
+  if @improvements == 0 or @trace.standing() is not :ahead {
+    return @partition.members(level.cell)[0]
+  }
+
+  budget.spend(level.cell_size)
+  var siblings = Siblings { nodes: @partition.members(level.cell).sorted(), first: 0 }
+  siblings.join_orbits(@stabiliser, edit budget)
+
+  var trial = Trace.new(), tries = 0
+  for index in 0..siblings.nodes.size {
+    if tries > @improvements { break }
+    if siblings.orbits.find(index) != index { continue }
+    tries += 1
+    if single_out(edit @partition, network, siblings.nodes[index], edit trial, edit budget)
+        and trial.standing() is :ahead {
+      trial.keep_as_best()
+      siblings.first = index
+    }
+
+    trial.truncate(0)
+    @partition.restore(level.mark)
+  }
+
+  child = siblings.nodes[siblings.first]
+  level.siblings = siblings
+  child
 }
 
 // An orbit is named by its smallest member, so any other has had an equivalent tried before it.
@@ -225,10 +263,21 @@ fn index_of(sorted: [u32], node: Int) -> Size { sorted.partition_point(other => 
 fn Search.descend(edit self, network: Network, child: u32, edit budget: Budget) -> Bool {
   budget.spend(1 + @stabiliser.movers_of(child).size)
   @stabiliser.push(child)
-  @partition.individualise(child)
-  while @partition.refine_step(network, edit budget) is some(fingerprint) {
-    @trace.push(fingerprint)
-    if @trace.is_hopeless() { return false }
+  single_out(edit @partition, network, child, edit @trace, edit budget)
+}
+
+// Individualises a node and refines. Gives up, and returns false, once the trace is hopeless.
+fn single_out(
+  edit partition: Partition,
+  network: Network,
+  node: u32,
+  edit trace: Trace,
+  edit budget: Budget,
+) -> Bool {
+  partition.individualise(node)
+  while partition.refine_step(network, edit budget) is some(fingerprint) {
+    trace.push(fingerprint)
+    if trace.is_hopeless() { return false }
   }
 
   true
@@ -264,7 +313,7 @@ fn Search.visit_leaf(edit self, network: Network, take solution: Solution, edit 
         )
         return
       }
-      :level | :ahead => {}
+      :level | :ahead => @improvements += 1
     }
   } else {
     // These generate the symmetries that fix the whole first path. A later leaf's aren't needed.

@@ -3,8 +3,8 @@
 import graphform
 import random
 import ./families {
-  binary_tree, cfi, complement, corona, cycle, plain, random_cubic, random_latin_square, rooks,
-  union, with_hubs,
+  binary_tree, cfi, complement, corona, cycle, paired_hubs, plain, random_cubic,
+  random_latin_square, rooks, union, with_hubs,
 }
 import ./model { Sketch, identity }
 
@@ -18,6 +18,7 @@ pub type Workload =
   | pieces_at_each_leaf
   | deep_path_to_many_pieces
   | main_piece_at_each_check
+  | looking_ahead
   | long_check
 
 fn sketch_of(workload: Workload) -> Sketch {
@@ -37,6 +38,7 @@ fn sketch_of(workload: Workload) -> Sketch {
     }
     :main_piece_at_each_check =>
       with_hubs(union(List.filled_by(60, i => cycle(4 + 2 * i)) + [cycle(4000)]), 2)
+    :looking_ahead => paired_hubs(34, union(List.filled_by(5, i => cycle(3 + i))))
     :long_check => complement(cfi(random_cubic(60, edit rng), 1))
   }
 }

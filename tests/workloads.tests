@@ -11,8 +11,9 @@ test "each part of the search is charged as it was" {
     cfi(random_cubic(20, edit rng), 1),
     product(shrikhande(), complete(3)),
     with_hubs(union([cycle(4), cycle(6), cycle(20)]), 2),
+    paired_hubs(8, union([cycle(3), cycle(4), cycle(5)])).shuffled(edit rng),
   ]
 
   expect sketches.map(sketch => Int(sketch.graph().canonicalise().work))
-    == [2075, 5088, 6647, 80_727, 13_685, 3038]
+    == [2075, 5088, 6647, 82_313, 13_868, 3038, 86_647]
 }
