@@ -1,7 +1,7 @@
 // Graphs whose search is deep, and has several kinds of node to choose from at every level.
 
 import random { Rng }
-import ./families { cycle, paired_hubs, union }
+import ./families { cycle, paired_hubs, plain, union }
 import ./model { Sketch, identity, prime_factors }
 import ./survey { survey_in_primes }
 
@@ -10,6 +10,14 @@ test "sixteen hubs with five rings each are within a small work limit" {
   sketch = paired_hubs(16, union(List.filled_by(5, i => cycle(3 + i))))
   found = sketch.shuffled(edit rng).graph().canonicalise(work_limit: 10_000_000)
   expect Set.of(found.orbits).size == 7
+}
+
+test "many hubs with a small rigid graph each are within a small work limit" {
+  var rng = random.new(each(0..3))
+  chords = [(2, 9, 0), (5, 11, 0), (0, 7, 0), (3, 10, 0), (1, 4, 0), (6, 8, 0)]
+  sketch = paired_hubs(28, plain(12, cycle(12).links + chords))
+  found = sketch.shuffled(edit rng).graph().canonicalise(work_limit: 20_000_000)
+  expect Set.of(found.orbits).size == 14
 }
 
 fn random_rings(count: Size, edit rng: Rng) -> Sketch {
