@@ -1,3 +1,6 @@
+import random
+import /tests/families { random_cubic, random_regular }
+import /tests/model { Sketch }
 import ./ends { Ends }
 import ./network { RankedEdge }
 
@@ -12,7 +15,7 @@ fn network_of(is_directed: Bool, links: [Link]) -> Network {
 }
 
 fn refined(arcs: Network) -> Partition {
-  var partition = Partition.new(List.filled(size, 0)), work = Budget.new(1_000_000)
+  var partition = Partition.new(List.filled(arcs.size(), 0)), work = Budget.new(1_000_000)
   partition.refine(arcs, edit work)
   partition
 }
@@ -77,6 +80,50 @@ test "cells and fingerprints don't depend on the numbering" (
   var plain = refined(arcs), mirrored = refined(mirrored_arcs)
   expect plain.single_out(arcs, node) == mirrored.single_out(mirrored_arcs, size - 1 - node)
   expect plain.all_cells() == mirrored.all_cells().reversed()
+}
+
+// For each position, its node's cell, and the cells that its arcs reach.
+fn Partition.outline(self, arcs: Network) -> List<(u32, List<(u32, u32)>)> {
+  @order.map(
+    node => (
+      @cell_of(node),
+      arcs.arcs_of(node).map(arc => (@cell_of(arc.target), arc.kind)).sorted(),
+    )
+  )
+}
+
+fn expect_no_false_ties(sketch: Sketch) {
+  edges = sketch.links.map(((from, to, _)) => RankedEdge { from: u32(from), to: u32(to), rank: 0 })
+
+  // Two more nodes stay in one cell, as the rest of a larger graph would, so refinement finishes.
+  count = sketch.colours.size
+  ends = Ends.new(sketch.is_directed, count + 2, edges)
+  arcs = network.encode(List.filled(count + 2, u32(0)), ends).network
+  start = refined(arcs)
+  results = List.filled_by(count, node => {
+    var partition = copy start
+    fingerprints = partition.single_out(arcs, u32(node))
+    (fingerprints, partition.outline(arcs))
+  })
+
+  for a in 0..count {
+    for b in 0..a {
+      if start.cell_of(a) != start.cell_of(b) { continue }
+      expect (results[a].0 == results[b].0) == (results[a].1 == results[b].1)
+    }
+  }
+}
+
+// Each tie between unlike children can double the search.
+test "fingerprints are equal exactly when refinement can't tell two nodes apart" (seed: u32) {
+  var rng = random.new(seed)
+  for count in 4..20 by 2 {
+    expect_no_false_ties(random_cubic(count, edit rng))
+    expect_no_false_ties(Sketch {
+      ..random_regular(count, 4, edit rng),
+      is_directed: rng.below(2) == 0,
+    })
+  }
 }
 
 test "restoring brings the old cells back" (links: List<Link>, nodes: List<Member>) {
