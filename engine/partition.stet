@@ -111,6 +111,11 @@ pub fn Partition.refine_step(edit self, network: Network, edit budget: Budget) -
   for i in 0..@gathered.size {
     Arc { target, kind } = @gathered[i]
     @hit(target)
+
+    // A cell of one node can't split, but the arcs to it still tell paths apart. They come in any
+    // order, so they're added up.
+    cell = @cell_of(target)
+    if @cell_size(cell) == 1 { fingerprint +%= mixed(0, cell, kind) }
     if i + 1 == @gathered.size or @gathered[i + 1].kind != kind {
       fingerprint = @split_hit_cells(mixed(fingerprint, splitter, kind))
     }

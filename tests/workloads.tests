@@ -15,5 +15,5 @@ test "each part of the search is charged as it was" {
   ]
 
   expect sketches.map(sketch => Int(sketch.graph().canonicalise().work))
-    == [2075, 5088, 6647, 82_313, 13_868, 3038, 86_647]
+    == [2075, 5088, 6647, 81_493, 12_249, 3038, 114_960]
 }
