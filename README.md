@@ -65,15 +65,18 @@ These times are from bench/main.stet, on one core:
 | Graph | Nodes | Edges | Time |
 |-|-:|-:|-:|
 | Like a small molecule | 30 | 31 | 11 µs |
-| Random | 1,000,000 | 3,000,000 | 1.6 s |
-| Complete binary tree | 1,048,575 | 1,048,574 | 2.0 s |
-| Random, of degree 3 | 50,000 | 75,000 | 0.5 s |
-| Cai-Fürer-Immerman | 4,000 | 6,000 | 0.9 s |
-| Random Latin square | 400 | 11,400 | 0.8 s |
+| Random | 1,000,000 | 3,000,000 | 1.3 s |
+| Complete binary tree | 1,048,575 | 1,048,574 | 2.2 s |
+| Random, of degree 3 | 50,000 | 75,000 | 0.6 s |
+| Cai-Fürer-Immerman | 4,000 | 6,000 | 1.1 s |
+| Random Latin square | 400 | 11,400 | 1.0 s |
 
 It's slowest where a deep search keeps meeting nodes that look alike but aren't. A
-Cai-Fürer-Immerman graph of 8,000 nodes can exceed the default limit. So can some graphs that are
-only large, such as a random one of degree 3 with 300,000 nodes, or the product of two stars of 300.
+Cai-Fürer-Immerman graph of 8,000 nodes can exceed the default limit, and so can one of just 300
+nodes that hangs two different strongly regular graphs on each of eight linked hubs. Some graphs
+exceed it that are only large, such as a random one of degree 3 with 600,000 nodes, or the product
+of two stars of 300.
+
 There's no separate limit on memory. A search keeps every symmetry that it finds, and on a large graph
 can use over a gigabyte before the default limit stops it.
 
