@@ -9,29 +9,52 @@ import ./engine/ends { Ends }
 import ./engine/network { RankedEdge }
 import ./engine/partition { Partition }
 import ./engine/solver
+import ./engine/spelling
 import ./engine/symmetry { are_orbits }
 import ./isomorphism {
-  are_symmetries, is_in_order, is_isomorphism, is_numbering, links, moved_links, orders_colours,
+  are_symmetries, fits, is_in_order, is_isomorphism, is_numbering, links, moved_links,
+  orders_colours,
 }
 import ./symmetric { is_ranking, kept_rows_make_a_symmetry }
 
 pub data Edge<E: Owned> { from: Size, to: Size, colour: E }
 
-// A graph whose nodes have colours of type N, and whose edges have colours of type E. Use `()` for
-// no colour. Nodes are numbered from 0 in the order that they're added, and `colours` has an item
-// for each. An undirected edge is kept with its smaller end in `from`.
+// One of `:sequence`, `:set`, `:ring` and `:handed`. It says which lists of nodes mean the same.
+pub type RelationKind = spelling.Kind
+
+// The kind is stored as a number, since a variant has no `<` and forms need one.
+pub type Relation<E: Owned> {
+  kind_rank: spelling.KindRank,
+  pub readonly nodes: List<Int>,
+  pub readonly colour: E,
+}
+
+pub fn Relation.kind(self) -> RelationKind { RelationKind.all[@kind_rank] }
+
+// A graph whose nodes have colours of type N, and whose edges and relations have colours of type E.
+// Use `()` for no colour. Nodes are numbered from 0 in the order that they're added, and `colours`
+// has an item for each. An undirected edge is kept with its smaller end in `from`, and a relation
+// is kept as it was written.
 pub type Graph<N: Owned, E: Owned> {
   pub readonly is_directed: Bool,
   pub readonly colours: List<N>,
   pub readonly edges: List<Edge<E>>,
+  pub readonly relations: List<Relation<E>>,
 }
   claim every edge in @edges { edge.from < @colours.size and edge.to < @colours.size }
   claim @is_directed or every edge in @edges { edge.from <= edge.to }
+  claim every relation in @relations { fits(relation.kind(), relation.nodes, @colours.size) }
 
 pub data NoSuchNode { node: Int }
 
 NoSuchNode is Shown {
   fn text(self) -> Text { "the graph has no node {@node}" }
+}
+
+pub data InvalidHandedRelation {}
+
+InvalidHandedRelation is Shown {
+  fn text(self) -> Text { "a handed relation must have exactly four different nodes" }
 }
 
 pub data InvalidRelabelling {}
@@ -44,20 +67,23 @@ InvalidRelabelling is Shown {
 
 pub fn Graph.undirected() -> Graph<N, E> {
   claim not result.is_directed and result.colours.is_empty() and result.edges.is_empty()
+  claim result.relations.is_empty()
 
-  Graph { is_directed: false, colours: [], edges: [] }
+  Graph { is_directed: false, colours: [], edges: [], relations: [] }
 }
 
 pub fn Graph.directed() -> Graph<N, E> {
   claim result.is_directed and result.colours.is_empty() and result.edges.is_empty()
+  claim result.relations.is_empty()
 
-  Graph { is_directed: true, colours: [], edges: [] }
+  Graph { is_directed: true, colours: [], edges: [], relations: [] }
 }
 
 // Adds a node, and returns its number.
 pub fn Graph.add_node(edit self, take colour: N) -> Size {
   claim result == old @colours.size and identical(@colours, old @colours + [colour])
   claim @is_directed == old @is_directed and identical(@edges, old @edges)
+  claim identical(@relations, old @relations)
 
   @colours.push(colour)
   @colours.size - 1
@@ -72,6 +98,7 @@ pub fn Graph.add_edge(edit self, from: Int, to: Int, take colour: E) fails NoSuc
 
   claim if fails { identical(self, old self) }
   claim @is_directed == old @is_directed and identical(@colours, old @colours)
+  claim identical(@relations, old @relations)
 
   spec is_turned = not (old @is_directed) and to < from
   claim if succeeds and not is_turned {
@@ -93,6 +120,38 @@ fn new_edge<E: Owned>(is_directed: Bool, from: Size, to: Size, take colour: E) -
   } else {
     Edge { from: to, to: from, colour }
   }
+}
+
+// Adds a relation among these nodes. A handed one has exactly four different nodes. The others may
+// have any number, and may repeat them.
+pub fn Graph.add_relation(edit self, kind: RelationKind, nodes: [Int], take colour: E)
+    fails NoSuchNode | InvalidHandedRelation {
+  spec missing = nodes.first_where(node => node < 0 or node >= old @colours.size)
+  claim succeeds == fits(kind, nodes, @colours.size)
+  claim if fails NoSuchNode { node } { missing == node }
+  claim if fails InvalidHandedRelation {} { missing is none }
+  claim if fails { identical(self, old self) }
+  claim @is_directed == old @is_directed and identical(@colours, old @colours)
+  claim identical(@edges, old @edges)
+  claim if succeeds {
+    @relations.last() is some(added)
+      and identical(@relations, old @relations + [added])
+      and added.kind() == kind
+      and added.nodes == nodes
+      and identical(added.colour, colour)
+  }
+
+  for node in nodes {
+    if not (0 <= node < @colours.size) { fail NoSuchNode { node } }
+  }
+
+  if kind is :handed and not are_four_different(nodes) { fail InvalidHandedRelation {} }
+  @relations.push(Relation { kind_rank: Int(kind), nodes: nodes.list(), colour })
+}
+
+fn are_four_different(nodes: [Int]) -> Bool {
+  [a, b, c, d] = nodes else return false
+  a != b and a != c and a != d and b != c and b != d and c != d
 }
 
 // Returns the graph in which each node has the number `relabelling[node]`. Its edges are sorted by
@@ -135,7 +194,14 @@ pub fn Graph.relabelled_with<N: Owned + Copy, E: Owned + Copy>(
     edge_before(a.colour, b.colour)
   })
 
-  Graph { is_directed: @is_directed, colours: originals.map(node => @colours[node]), edges }
+  relations = @relations.map(relation => Relation {
+    kind_rank: relation.kind_rank,
+    nodes: relation.nodes.map(node => relabelling[node]),
+    colour: relation.colour,
+  })
+
+  colours = originals.map(node => @colours[node])
+  Graph { is_directed: @is_directed, colours, edges, relations }
 }
 
 // Returns where each number is in the list, or none unless it has each of 0..size exactly once.
@@ -160,6 +226,7 @@ pub type Form<N: Owned, E: Owned> { pub readonly graph: Graph<N, E> }
 
 Graph is Ordered
 Edge is Ordered
+Relation is Ordered
 Form is Ordered
 
 pub type Symmetry = symmetry.Symmetry

@@ -51,3 +51,54 @@ test "each failure says what was wrong" {
   expect "{Problem.unordered_edge_colours}" == "the edge colours aren't in a total order"
   expect "{Problem.too_large}" == "a graph can have at most 1073741824 nodes, and as many edges"
 }
+
+fn lone_nodes(size: Size) -> Graph<(), Int> {
+  var graph = Graph<(), Int>.undirected()
+  for _ in 0..size { _ = graph.add_node(()) }
+  graph
+}
+
+fn relations_of(graph: Graph<(), Int>) -> List<(RelationKind, List<Int>, Int)> {
+  graph.relations.map(relation => (relation.kind(), relation.nodes, relation.colour))
+}
+
+test "relations are read back as they were added" {
+  added: List<(RelationKind, List<Int>, Int)> = [
+    (:handed, [3, 1, 0, 2], 7),
+    (:ring, [2, 0, 2], 8),
+    (:set, [], 9),
+    (:sequence, [1, 1], 7),
+    (:set, [], 9),
+  ]
+
+  var graph = lone_nodes(4)
+  for (kind, nodes, colour) in added { graph.add_relation(kind, nodes, colour) }
+  expect relations_of(graph) == added
+  expect graph.colours.size == 4 and graph.edges.is_empty()
+}
+
+test "a relation is refused for its first missing node, and changes nothing" {
+  var graph = lone_nodes(4)
+  expect graph.add_relation(:set, [0, 4, -1], 0) fails NoSuchNode { node: 4 }
+  expect graph.add_relation(:ring, [0, -1, 4], 0) fails NoSuchNode { node: -1 }
+  expect graph.add_relation(:handed, [0, 9], 0) fails NoSuchNode { node: 9 }
+  expect graph == lone_nodes(4)
+}
+
+test "a handed relation without exactly four different nodes is refused, and changes nothing" {
+  var graph = lone_nodes(5)
+  wrong: List<List<Int>> = [
+    [],
+    [0, 1, 2],
+    [0, 1, 2, 2],
+    [0, 1, 2, 0],
+    [0, 1, 2, 3, 3],
+    [0, 1, 2, 3, 4],
+  ]
+  for nodes in wrong {
+    expect graph.add_relation(:handed, nodes, 0) fails InvalidHandedRelation {}
+  }
+
+  expect graph == lone_nodes(5)
+  expect "{InvalidHandedRelation {}}" == "a handed relation must have exactly four different nodes"
+}

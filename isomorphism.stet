@@ -1,13 +1,19 @@
 // What it means for a renumbering to carry one graph onto another. The package's claims are written
 // in these terms. Nothing here is compiled, and it shares no code with what it judges.
 
-import ./graphform { Edge, Graph, Symmetry }
+import ./graphform { Edge, Graph, RelationKind, Symmetry }
 
 // Whether `images` has each of the numbers 0..size exactly once.
 pub spec fn is_numbering(images: [Int], size: Int) -> Bool {
   images.size == size and every i in 0..size {
     0 <= images[i] < size and every j in 0..i { images[j] != images[i] }
   }
+}
+
+// Whether a graph of this size can have this relation.
+pub spec fn fits(kind: RelationKind, nodes: [Int], size: Int) -> Bool {
+  (every node in nodes { 0 <= node < size })
+    and (kind is not :handed or (nodes.size == 4 and nodes.all_distinct(node => node)))
 }
 
 // The same edge, in a shape that's the same for both ways of writing an undirected one.
