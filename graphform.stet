@@ -155,7 +155,9 @@ fn are_four_different(nodes: [Int]) -> Bool {
 }
 
 // Returns the graph in which each node has the number `relabelling[node]`. Its edges are sorted by
-// their ends and then their colours, so `==` on two results ignores the order they were added in.
+// their ends and then their colours. Its relations are each written as the least list that means
+// the same, and sorted by kind, list and colour. So `==` on two results ignores how either was
+// added.
 pub fn Graph.relabelled<N: Owned + Copy, E: Owned + Copy + Ordered>(
   self,
   relabelling: [Int],
@@ -168,7 +170,7 @@ pub fn Graph.relabelled<N: Owned + Copy, E: Owned + Copy + Ordered>(
 }
 
 // Like `relabelled`, for edge colours that are ordered by `edge_before` and not by `<`. It doesn't
-// check the ordering, and parallel edges that it ties stay in the order they were added in.
+// check the ordering, and edges or relations that it ties stay in the order they were added in.
 pub fn Graph.relabelled_with<N: Owned + Copy, E: Owned + Copy>(
   self,
   relabelling: [Int],
@@ -194,10 +196,16 @@ pub fn Graph.relabelled_with<N: Owned + Copy, E: Owned + Copy>(
     edge_before(a.colour, b.colour)
   })
 
-  relations = @relations.map(relation => Relation {
+  var relations = @relations.map(relation => Relation {
     kind_rank: relation.kind_rank,
-    nodes: relation.nodes.map(node => relabelling[node]),
+    nodes: spelling.least(relation.kind(), relation.nodes.map(node => relabelling[node])),
     colour: relation.colour,
+  })
+
+  relations.sort_with((a, b) => {
+    if a.kind_rank != b.kind_rank { return a.kind_rank < b.kind_rank }
+    if a.nodes != b.nodes { return a.nodes < b.nodes }
+    edge_before(a.colour, b.colour)
   })
 
   colours = originals.map(node => @colours[node])

@@ -1,29 +1,49 @@
 // A plain version of the spec, which tries every permutation. It calls nothing of the package's but
 // the functions that build a graph.
 
-import graphform { Graph }
+import graphform { Graph, RelationKind }
 import random { Rng }
 
 pub type Link = (Int, Int, Int)  // From, to and colour.
 
-pub data Sketch { is_directed: Bool = false, colours: List<Int>, links: List<Link> }
+// A relation's kind, nodes and colour. The kind is a number, so that these can be sorted.
+pub type Tie = (Int, List<Int>, Int)
+
+pub const sequence = 0
+pub const set = 1
+pub const ring = 2
+pub const handed = 3
+const kinds: List<RelationKind> = [:sequence, :set, :ring, :handed]
+
+pub data Sketch {
+  is_directed: Bool = false,
+  colours: List<Int>,
+  links: List<Link>,
+  ties: List<Tie> = [],
+}
 
 pub fn Sketch.graph(self) -> Graph<Int, Int> {
   var graph = if @is_directed { Graph<Int, Int>.directed() } else { Graph<Int, Int>.undirected() }
   for colour in @colours { _ = graph.add_node(colour) }
   for (from, to, colour) in @links { graph.add_edge(from, to, colour) }
+  for (kind, nodes, colour) in @ties { graph.add_relation(kinds[kind], nodes, colour) }
   graph
 }
 
-// Lists the edges in the graph's own order.
+// Lists the edges and relations in the graph's own order.
 pub fn sketch_of(graph: Graph<Int, Int>) -> Sketch {
   links = graph.edges.map(edge => (Int(edge.from), Int(edge.to), edge.colour))
-  Sketch { is_directed: graph.is_directed, colours: graph.colours, links }
+  ties = graph.relations.map(relation => {
+    kind = kinds.find(relation.kind()) else panic("there are four kinds")
+    (Int(kind), relation.nodes, relation.colour)
+  })
+
+  Sketch { is_directed: graph.is_directed, colours: graph.colours, links, ties }
 }
 
 pub fn identity(size: Size) -> List<Int> { List.filled_by(size, node => node) }
 
-// Renumbers the nodes, and lists the edges in a fixed order.
+// Renumbers the nodes, and lists the edges and relations in a fixed order and spelling.
 pub fn Sketch.moved(self, images: [Int]) -> Sketch {
   var colours = copy @colours
   for node, colour in @colours { colours[images[node]] = colour }
@@ -32,14 +52,53 @@ pub fn Sketch.moved(self, images: [Int]) -> Sketch {
     if @is_directed { (a, b, colour) } else { (min(a, b), max(a, b), colour) }
   })
 
-  Sketch { is_directed: @is_directed, colours, links: links.sorted() }
+  ties = @ties.map(
+    ((kind, nodes, colour)) => (kind, least(kind, nodes.map(node => images[node])), colour)
+  )
+
+  Sketch { is_directed: @is_directed, colours, links: links.sorted(), ties: ties.sorted() }
+}
+
+fn least(kind: Int, nodes: [Int]) -> List<Int> {
+  if kind == set { return nodes.sorted() }  // A long one has too many spellings to list.
+  spellings(kind, nodes).min() else panic("a list means the same as itself")
+}
+
+// Every list that means the same as this one.
+pub fn spellings(kind: Int, nodes: [Int]) -> List<List<Int>> {
+  if kind == sequence { return [nodes.list()] }
+  if kind == ring {
+    return List.filled_by(nodes.size + 1, at => nodes[at..] + nodes[..at])
+  }
+
+  orders = permutations(nodes.size).filter(places => kind == set or swaps_to_sort(places) % 2 == 0)
+  orders.map(places => places.map(place => nodes[place]))
+}
+
+fn swaps_to_sort(places: [Int]) -> Int {
+  identity(places.size).sum(i => places[..i].count(earlier => earlier > places[i]))
+}
+
+fn respelled(kind: Int, nodes: [Int], edit rng: Rng) -> List<Int> {
+  var result = nodes.list()
+  if kind == set { rng.shuffle(edit result) }
+  if kind == ring { result.rotate_left(rng.below(nodes.size + 1)) }
+  if kind == handed { result = spellings(kind, nodes)[rng.below(12)] }
+  result
 }
 
 pub fn Sketch.shuffled(self, edit rng: Rng) -> Sketch {
   var images = identity(@colours.size)
   rng.shuffle(edit images)
-  var result = @moved(images)
+  @moved(images).rewritten(edit rng)
+}
+
+// The same graph, with its edges and relations in another order, and its relations respelled.
+pub fn Sketch.rewritten(self, edit rng: Rng) -> Sketch {
+  var result = copy self
   rng.shuffle(edit result.links)
+  rng.shuffle(edit result.ties)
+  for edit tie in result.ties { tie.1 = respelled(tie.0, tie.1, edit rng) }
   result
 }
 
@@ -55,10 +114,10 @@ pub fn permutations(size: Size) -> List<List<Int>> {
 }
 
 // Two graphs are isomorphic exactly when these are equal.
-pub fn Sketch.least_numbering(self) -> (Bool, List<Int>, List<Link>) {
+pub fn Sketch.least_numbering(self) -> (Bool, List<Int>, List<Link>, List<Tie>) {
   numberings = permutations(@colours.size).map(images => {
     moved = @moved(images)
-    (moved.is_directed, moved.colours, moved.links)
+    (moved.is_directed, moved.colours, moved.links, moved.ties)
   })
 
   numberings.min() else panic("there's always the identity")
@@ -136,4 +195,39 @@ pub fn Small.sketch(self) -> Sketch {
     colours: List.filled_by(size, node => Int(@red.first_items(2).any(red => red == node))),
     links: @links.map(((from, to, is_red)) => (from % size, to % size, Int(is_red))),
   }
+}
+
+type TieKind = Int where 0 <= it < 4
+
+// What a test generates to get a small graph with relations. Random ones would seldom leave any
+// symmetry, so there are few, and each can be repeated at its images under one permutation.
+pub data SmallTied {
+  small: Small,
+  ties: List<(TieKind, List<Node>, Bool)>,
+  repeats: Node,
+  seed: u32,
+}
+
+pub fn SmallTied.sketch(self) -> Sketch {
+  var sketch = @small.sketch(), rng = random.new(@seed)
+  size = sketch.colours.size
+  sketch.links.truncate(rng.below(3))
+  var turn = identity(size)
+  rng.shuffle(edit turn)
+  for (kind, drawn, is_red) in @ties.first_items(1 + rng.below(4)) {
+    var nodes = drawn.first_items(rng.below(7)).map(node => node % size)
+    if kind == handed {
+      if size < 4 { continue }
+      nodes = Set.of(nodes + turn).keys()[..4].list()
+    } else if rng.below(3) == 0 {
+      nodes = nodes + nodes
+    }
+
+    for _ in 0..=@repeats {
+      sketch.ties.push((kind, nodes, Int(is_red)))
+      nodes = nodes.map(node => turn[node])
+    }
+  }
+
+  sketch
 }
