@@ -6,8 +6,10 @@ import ./engine/budget { Budget }
 import ./engine/checker
 import ./engine/colours { ranks }
 import ./engine/ends { Ends }
+import ./engine/helpers
 import ./engine/network { RankedEdge }
 import ./engine/partition { Partition }
+import ./engine/relations { RankedRelation, tally }
 import ./engine/solver
 import ./engine/spelling
 import ./engine/symmetry { are_orbits }
@@ -315,11 +317,12 @@ pub fn Graph.canonicalise_with<N: Owned + Copy + Equal, E: Owned + Copy + Equal>
 
   ranked = @ranked(node_before, edge_before)
   ends = Ends.new(@is_directed, @colours.size, ranked.edges)
-  encoded = network.encode(ranked.nodes, ends)
+  counts = tally(ranked.relations)
+  encoded = helpers.encode(ranked.nodes, ends, counts)
   var budget = Budget.new(work_limit), partition = Partition.new(encoded.classes)
   solution = {
     partition.refine(encoded.network, edit budget)
-    found = solver.solve(encoded.network, partition, edit budget)
+    found = helpers.removed(solver.solve(encoded.network, partition, edit budget), @colours.size)
     checker.confirm(found.generators, ranked.nodes, ends, edit budget)
     found
   } catch _ {
@@ -351,7 +354,7 @@ pub fn Graph.canonicalise_with<N: Owned + Copy + Equal, E: Owned + Copy + Equal>
 }
 
 // A graph whose colours have been replaced by their ranks.
-type Ranked { nodes: List<u32>, edges: List<RankedEdge> }
+type Ranked { nodes: List<u32>, edges: List<RankedEdge>, relations: List<RankedRelation> }
 
 fn Graph.ranked<N: Owned + Copy + Equal, E: Owned + Copy + Equal>(
   self,
@@ -362,17 +365,32 @@ fn Graph.ranked<N: Owned + Copy + Equal, E: Owned + Copy + Equal>(
 
   if max(@colours.size, @edges.size) > network.max_size { fail :too_large }
   node_ranks = ranks(@colours, (a, b) => a == b, node_before) else fail :unordered_node_colours
-  edge_ranks = ranks(
-    @edges,
-    (a, b) => a.colour == b.colour,
-    (a, b) => edge_before(a.colour, b.colour),
-  ) else fail :unordered_edge_colours
-
+  edge_ranks = @edge_ranks(edge_before) else fail :unordered_edge_colours
   edges = List.filled_by(@edges.size, i => RankedEdge {
     from: u32(@edges[i].from),
     to: u32(@edges[i].to),
     rank: edge_ranks[i],
   })
 
-  Ranked { nodes: node_ranks, edges }
+  relations = List.filled_by(@relations.size, i => RankedRelation {
+    kind: @relations[i].kind(),
+    nodes: spelling.least(@relations[i].kind(), @relations[i].nodes),
+    rank: edge_ranks[@edges.size + i],
+  })
+
+  Ranked { nodes: node_ranks, edges, relations }
+}
+
+// Ranks the colours of the edges and then of the relations, taking both together.
+fn Graph.edge_ranks<N: Owned, E: Owned + Copy + Equal>(
+  self,
+  before: fn(E, E) -> Bool,
+) -> List<u32>? {
+  // This spares a graph without relations from copying its colours.
+  if @relations.is_empty() {
+    return ranks(@edges, (a, b) => a.colour == b.colour, (a, b) => before(a.colour, b.colour))
+  }
+
+  all = @edges.map(edge => edge.colour) + @relations.map(relation => relation.colour)
+  ranks(all, (a, b) => a == b, before)
 }

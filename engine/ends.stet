@@ -60,6 +60,19 @@ pub fn Ends.new(is_directed: Bool, size: Size, edges: [RankedEdge]) -> Ends {
   ends
 }
 
+// The ends of both sets of edges. Each of the other's edges has to touch a node that these lack,
+// which keeps the rows sorted.
+pub fn Ends.joined(self, other: Ends) -> Ends {
+  var result = Ends { starts: [0], arcs: [] }
+  for node in 0..other.size() {
+    if node < @size() { result.arcs.extend(@at(node)) }
+    result.arcs.extend(other.at(node))
+    result.starts.push(u32(result.arcs.size))
+  }
+
+  result
+}
+
 fn sort_arcs(edit arcs: [Arc]) { arcs.sort_by_int(arc => (Int(arc.target) << 32) + arc.kind) }
 
 // A counting sort. Each row is filled from its end, which leaves `starts` at the beginnings.

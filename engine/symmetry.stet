@@ -49,6 +49,11 @@ pub fn renamed(symmetry: Symmetry, names: [u32]) -> Symmetry {
   of_moves(symmetry.moves.map(move => Move { from: names[move.from], to: names[move.to] }))
 }
 
+// What a symmetry does to the first `size` nodes, which it has to keep among themselves.
+pub fn restricted(symmetry: Symmetry, size: Size) -> Symmetry {
+  Symmetry { moves: symmetry.moves[..symmetry.moves.partition_point(move => move.from < size)] }
+}
+
 fn of_moves(take unsorted: List<Move>) -> Symmetry {
   var moves = unsorted
   moves.sort_by_int(move => move.from)

@@ -1,7 +1,7 @@
 // Well-known graphs, for the tests and for the script that tries large ones.
 
 import random { Rng }
-import ./model { Link, Sketch, identity, pairs }
+import ./model { Link, Sketch, handed, identity, pairs }
 
 pub fn plain(size: Size, take links: List<Link>) -> Sketch {
   Sketch { colours: List.filled(size, 0), links }
@@ -200,6 +200,19 @@ pub fn cfi(base: Sketch, twists: Size) -> Sketch {
     result.links.extend([(a, b + twist, 0), (a + 1, b + 1 - twist, 0)])
     used[from] += 1
     used[to] += 1
+  }
+
+  result
+}
+
+// A cycle of carbons, each with an oxygen, a hydrogen and a handedness. Inositol has six.
+pub fn inositol(size: Size, is_swapped: fn(Int) -> Bool) -> Sketch {
+  var result = Sketch { ..cycle(size), colours: identity(3 * size).map(node => node / size) }
+  for i in 0..size {
+    result.links.extend([(i, size + i, 0), (i, 2 * size + i, 0)])
+    var neighbours: List<Int> = [(i + size - 1) % size, (i + 1) % size, size + i, 2 * size + i]
+    if is_swapped(i) { neighbours.swap(2, 3) }
+    result.ties.push((handed, neighbours, 0))
   }
 
   result
