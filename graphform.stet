@@ -319,7 +319,8 @@ pub fn Graph.canonicalise_with<N: Owned + Copy + Equal, E: Owned + Copy + Equal>
   ends = Ends.new(@is_directed, @colours.size, ranked.edges)
   counts = tally(ranked.relations)
   encoded = helpers.encode(ranked.nodes, ends, counts)
-  var budget = Budget.new(work_limit), partition = Partition.new(encoded.classes)
+  var budget = Budget.new(work_limit)
+  var partition = Partition.new(encoded.classes, helpers: encoded.classes.size - @colours.size)
   solution = {
     partition.refine(encoded.network, edit budget)
     found = helpers.removed(solver.solve(encoded.network, partition, edit budget), @colours.size)

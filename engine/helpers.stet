@@ -4,12 +4,13 @@
 // relations share their helpers, and a ring that repeats itself only has helpers for one period.
 // Once the caller's nodes are all told apart, refinement alone tells the helpers apart too.
 
+import graph { UnionFind }
 import ./colours { ranks }
 import ./ends { Ends }
 import ./network { Encoded, RankedEdge }
 import ./relations { RankedRelation, Tally }
 import ./solver { Solution }
-import ./symmetry
+import ./symmetry { Symmetry }
 
 // Like `network.encode`, with helpers for the relations. They come after the caller's nodes, both
 // in their numbers and in their classes.
@@ -98,8 +99,16 @@ fn Wiring.add_handed(edit self, nodes: [Int], first: Size) -> Size {
 }
 
 // What a solution says of the caller's nodes, which are the first `size`.
+//
+// A generator that joins none of their orbits is left out. Each level of the search singles out one
+// of those nodes, and still gets that node's whole orbit, so the rest generate the same group.
 pub fn removed(take solution: Solution, size: Size) -> Solution {
   if solution.order.size == size { return solution }
-  generators = solution.generators.map(generator => symmetry.restricted(generator, size))
+  var orbits = UnionFind.new(), generators = List<Symmetry>()
+  for generator in solution.generators {
+    restricted = symmetry.restricted(generator, size)
+    if symmetry.join_orbits(edit orbits, restricted) { generators.push(restricted) }
+  }
+
   Solution { order: solution.order[..size], generators }
 }

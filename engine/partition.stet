@@ -25,6 +25,7 @@ type Split { start: u32, end: u32, cell_count: u32 }
 
 pub type Partition {
   pub readonly order: List<u32>,
+  pub readonly helpers_start: Size,  // The cells from here on have the relations' helper nodes.
   nodes: List<Node>,
   cells: List<Cell>,  // Only the items at a cell's start mean anything.
   cell_count: u32 = 0,
@@ -35,8 +36,8 @@ pub type Partition {
   hit_cells: List<u32> = [],
 }
 
-// Makes a cell for each class of nodes, in ascending order.
-pub fn Partition.new(classes: [Int]) -> Partition {
+// Makes a cell for each class of nodes, in ascending order. Any helpers have the last classes.
+pub fn Partition.new(classes: [Int], helpers: Size = 0) -> Partition {
   var order = List.filled_by(classes.size, node => u32(node))
   order.sort_by_int(node => classes[node])
 
@@ -49,7 +50,7 @@ pub fn Partition.new(classes: [Int]) -> Partition {
     cells[start].end = u32(position + 1)
   }
 
-  Partition { order, nodes, cells, cell_count }
+  Partition { order, helpers_start: classes.size - helpers, nodes, cells, cell_count }
 }
 
 pub fn Partition.cell_of(self, node: Int) -> u32 { @nodes[node].cell }
@@ -57,6 +58,11 @@ pub fn Partition.cell_of(self, node: Int) -> u32 { @nodes[node].cell }
 pub fn Partition.cell_size(self, cell: Int) -> Size { Int(@cells[cell].end) - cell }
 
 pub fn Partition.members(self, cell: Int) -> [u32] { @order[cell..@cells[cell].end] }
+
+pub fn Partition.helpers_among(self, nodes: [u32]) -> Size {
+  if @helpers_start == @order.size { return 0 }
+  nodes.count(node => @cell_of(node) >= @helpers_start)
+}
 
 // Whether every node has a cell to itself.
 pub fn Partition.is_discrete(self) -> Bool { @cell_count == @order.size }

@@ -152,9 +152,10 @@ fn Search.next_cell(self, parent: Level, edit budget: Budget) -> u32? {
 }
 
 // The first of the largest cells in the focus from `start` on, unless they're all single nodes.
+// Helpers are never singled out, which is what keeps the generators fewer than the caller's nodes.
 fn Search.largest_cell(self, focus: Focus, start: u32, enough: Size, edit budget: Budget) -> u32? {
   var largest: u32? = none, largest_size = 1, cell = Int(start), steps = 0
-  while cell < @partition.order.size and largest_size < enough {
+  while cell < @partition.helpers_start and largest_size < enough {
     size = @partition.cell_size(cell)
     if size > largest_size and focus[@partition.order[cell]] {
       largest = u32(cell)

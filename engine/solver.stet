@@ -11,6 +11,7 @@ import ./search
 import ./symmetry { Symmetry }
 
 // `order` keeps each node inside its cell, and the generators generate every symmetry that does.
+// They're listed as they were found, deepest level first, which `helpers.removed` relies on.
 pub data Solution { order: List<u32>, generators: List<Symmetry> = [] }
 
 // The cell of each of a piece's nodes in canonical order, and the piece's certificate. Two pieces
@@ -39,7 +40,8 @@ pub fn solve_pieces(all: Pieces, partition: Partition, edit budget: Budget) -> S
     nodes = all.nodes_of(piece)
     network = all.network_of(piece)
     budget.spend(nodes.size + network.arcs.size)
-    inner = Partition.new(nodes.map(node => Int(partition.cell_of(node))))
+    classes = nodes.map(node => Int(partition.cell_of(node)))
+    inner = Partition.new(classes, partition.helpers_among(nodes))
     solution = if all.size() == 1 {
       search.solve(network, inner, edit budget)
     } else {

@@ -27,6 +27,9 @@ pub fn union(parts: [Sketch]) -> Sketch {
     offset = all.colours.size
     all.colours.extend(part.colours)
     for (from, to, colour) in part.links { all.links.push((from + offset, to + offset, colour)) }
+    for (kind, nodes, colour) in part.ties {
+      all.ties.push((kind, nodes.map(node => node + offset), colour))
+    }
   }
 
   all
