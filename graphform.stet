@@ -9,6 +9,7 @@ import ./engine/ends { Ends }
 import ./engine/helpers
 import ./engine/network { RankedEdge }
 import ./engine/partition { Partition }
+import ./engine/relation_checker
 import ./engine/relations { RankedRelation, tally }
 import ./engine/solver
 import ./engine/spelling
@@ -325,6 +326,7 @@ pub fn Graph.canonicalise_with<N: Owned + Copy + Equal, E: Owned + Copy + Equal>
     partition.refine(encoded.network, edit budget)
     found = helpers.removed(solver.solve(encoded.network, partition, edit budget), @colours.size)
     checker.confirm(found.generators, ranked.nodes, ends, edit budget)
+    relation_checker.confirm(found.generators, @colours.size, ranked.relations, counts, edit budget)
     found
   } catch _ {
     fail :work_limit_exceeded(work_limit)

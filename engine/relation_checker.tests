@@ -1,0 +1,41 @@
+import sim
+import tasks
+import ../tests/model { Sketch, SmallTied, Tie, identity, permutations, ring, set }
+import ./relations { tally }
+
+fn steps_to_confirm(images: [Int], ties: [Tie], limit: Size = 1000) -> Int {
+  relations = ties.map(((rank, nodes, colour)) => {
+    kind = spelling.Kind.all[rank]
+    RankedRelation { kind, nodes: spelling.least(kind, nodes), rank: u32(colour) }
+  })
+
+  from = identity(images.size).map(node => u32(node))
+  generator = symmetry.between(from, images.map(node => u32(node)))
+  var work = Budget.new(limit)
+  confirm([generator], images.size, relations, tally(relations), edit work)
+  work.spent
+}
+
+test "a permutation is let through exactly when it keeps the relations" (small: SmallTied) {
+  Sketch { colours, ties, .. } = small.sketch()
+  symmetries = Sketch { colours: colours.map(_ => 0), links: [], ties }.symmetries()
+  for images in symmetries { _ = steps_to_confirm(images, ties) }
+
+  others = permutations(colours.size).filter(images => not symmetries.has(images))
+  if others.is_empty() { return }
+  sim.allow_panics(1)
+  wrong = others[small.seed % others.size]
+  expect tasks.isolated(() => steps_to_confirm(wrong, ties)) fails tasks.StopReport(_)
+}
+
+test "a check costs a step for each relation of a moved node, and each place that it rewrites" {
+  expect steps_to_confirm([1, 2, 0], [(ring, [0, 1, 2], 0)]) == 3 + 3
+  expect steps_to_confirm([1, 2, 0], [(ring, [0, 1, 2], 0)], limit: 5) fails budget.OutOfWork {}
+  expect steps_to_confirm([1, 0, 2], [(set, [0, 2], 0), (set, [1, 2], 0)]) == 2 + 4
+}
+
+test "a swap inside a large set doesn't rewrite it" {
+  var images = identity(500)
+  images.swap(3, 400)
+  expect steps_to_confirm(images, [(set, identity(500), 0)]) == 2
+}
