@@ -366,7 +366,7 @@ fn Graph.ranked<N: Owned + Copy + Equal, E: Owned + Copy + Equal>(
 ) -> Ranked fails Problem {
   claim if succeeds { is_ranking(self, result.nodes, result.edges) }
 
-  if max(@colours.size, @edges.size) > network.max_size { fail :too_large }
+  if @is_too_large() { fail :too_large }
   node_ranks = ranks(@colours, (a, b) => a == b, node_before) else fail :unordered_node_colours
   edge_ranks = @edge_ranks(edge_before) else fail :unordered_edge_colours
   edges = List.filled_by(@edges.size, i => RankedEdge {
@@ -382,6 +382,12 @@ fn Graph.ranked<N: Owned + Copy + Equal, E: Owned + Copy + Equal>(
   })
 
   Ranked { nodes: node_ranks, edges, relations }
+}
+
+fn Graph.is_too_large(self) -> Bool {
+  nodes = @relations.sum(relation => helpers.extra_nodes(relation.kind(), relation.nodes.size))
+  edges = @relations.sum(relation => helpers.extra_edges(relation.kind(), relation.nodes.size))
+  max(@colours.size + nodes, @edges.size + edges) > network.max_size
 }
 
 // Ranks the colours of the edges and then of the relations, taking both together.

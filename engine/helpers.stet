@@ -10,7 +10,22 @@ import ./ends { Ends }
 import ./network { Encoded, RankedEdge }
 import ./relations { RankedRelation, Tally }
 import ./solver { Solution }
+import ./spelling { Kind }
 import ./symmetry { Symmetry }
+
+// What a relation with this many places adds to a graph's size, which is the most that its helpers
+// can. It counts as one edge more, since its colour is ranked among the edges'.
+pub table extra_nodes(kind: Kind, places: Size) -> Int {
+  :sequence or :set | _ => 1
+  :ring             | _ => places
+  :handed           | _ => 6
+}
+
+pub table extra_edges(kind: Kind, places: Size) -> Int {
+  :sequence or :set | _ => places + 1
+  :ring             | _ => 2 * places + 1
+  :handed           | _ => 25
+}
 
 // Like `network.encode`, with helpers for the relations. They come after the caller's nodes, both
 // in their numbers and in their classes.
