@@ -4,11 +4,11 @@
 import graphform { Form }
 import random { Rng }
 import ../tests/families {
-  binary_tree, cfi, complement, complete, corona, cycle, hypercube, latin_square, paired_hubs,
-  paley, plain, product, projective_plane, random_cubic, random_latin_square, rooks, shrikhande,
-  star, union, with_hubs,
+  all_messages, binary_tree, cfi, complement, complete, corona, cycle, hypercube, inositol,
+  latin_square, paired_hubs, paley, plain, product, projective_plane, random_cubic,
+  random_latin_square, rooks, shrikhande, star, union, with_hubs,
 }
-import ../tests/model { Sketch, identity }
+import ../tests/model { Sketch, identity, set }
 
 data AnswersDiffer { name: Text }
 
@@ -95,4 +95,11 @@ fn main() {
   } else {
     shrikhande()
   }))))
+
+  measure("handed carbons", (edit _) => inositol(100_000, _ => false))
+  measure("messages", (edit _) => all_messages(30))
+  measure("one set", (edit _) => Sketch {
+    ..plain(1_000_000, []),
+    ties: [(set, identity(1_000_000), 0)],
+  })
 }

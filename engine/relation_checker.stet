@@ -6,6 +6,9 @@ import ./relations { RankedRelation, Tally }
 import ./spelling
 import ./symmetry { Symmetry }
 
+// A relation that has a moved node may be searched for both the node and its image.
+const steps_for_each_holder = 2
+
 // Panics unless every generator carries each relation to one that was added as often.
 pub fn confirm(
   generators: [Symmetry],
@@ -17,7 +20,7 @@ pub fn confirm(
   if generators.is_empty() or relations.is_empty() { return }
   holders = holders_of(relations, size)
   for generator in generators {
-    budget.spend(generator.moves.sum(move => holders[move.from].size))
+    budget.spend(steps_for_each_holder * generator.moves.sum(move => holders[move.from].size))
     for index in disturbed_by(generator, relations, holders) {
       relation = relations[index]
       budget.spend(relation.nodes.size)

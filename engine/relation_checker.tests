@@ -28,14 +28,14 @@ test "a permutation is let through exactly when it keeps the relations" (small: 
   expect tasks.isolated(() => steps_to_confirm(wrong, ties)) fails tasks.StopReport(_)
 }
 
-test "a check costs a step for each relation of a moved node, and each place that it rewrites" {
-  expect steps_to_confirm([1, 2, 0], [(ring, [0, 1, 2], 0)]) == 3 + 3
-  expect steps_to_confirm([1, 2, 0], [(ring, [0, 1, 2], 0)], limit: 5) fails budget.OutOfWork {}
-  expect steps_to_confirm([1, 0, 2], [(set, [0, 2], 0), (set, [1, 2], 0)]) == 2 + 4
+test "a check costs two steps for each relation of a moved node, and one for each place rewritten" {
+  expect steps_to_confirm([1, 2, 0], [(ring, [0, 1, 2], 0)]) == 2 * 3 + 3
+  expect steps_to_confirm([1, 2, 0], [(ring, [0, 1, 2], 0)], limit: 8) fails budget.OutOfWork {}
+  expect steps_to_confirm([1, 0, 2], [(set, [0, 2], 0), (set, [1, 2], 0)]) == 2 * 2 + 4
 }
 
 test "a swap inside a large set doesn't rewrite it" {
   var images = identity(500)
   images.swap(3, 400)
-  expect steps_to_confirm(images, [(set, identity(500), 0)]) == 2
+  expect steps_to_confirm(images, [(set, identity(500), 0)]) == 2 * 2
 }

@@ -1,7 +1,7 @@
 // Well-known graphs, for the tests and for the script that tries large ones.
 
 import random { Rng }
-import ./model { Link, Sketch, handed, identity, pairs }
+import ./model { Link, Sketch, handed, identity, pairs, sequence, set }
 
 pub fn plain(size: Size, take links: List<Link>) -> Sketch {
   Sketch { colours: List.filled(size, 0), links }
@@ -219,4 +219,16 @@ pub fn inositol(size: Size, is_swapped: fn(Int) -> Bool) -> Sketch {
   }
 
   result
+}
+
+// Every node could send a message to each node, about each node.
+pub fn all_messages(size: Size) -> Sketch {
+  lists = identity(size * size * size).map(i => [i / size / size, i / size % size, i % size].list())
+  Sketch { ..plain(size, []), ties: lists.map(nodes => (sequence, nodes, 0)) }
+}
+
+// For each node, the set of all the others.
+pub fn all_but_one(size: Size) -> Sketch {
+  ties = identity(size).map(node => (set, identity(size).filter(other => other != node), 0))
+  Sketch { ..plain(size, []), ties }
 }

@@ -3,8 +3,8 @@
 import graphform
 import random
 import ./families {
-  binary_tree, cfi, complement, corona, cycle, paired_hubs, plain, random_cubic,
-  random_latin_square, rooks, union, with_hubs,
+  all_but_one, all_messages, binary_tree, cfi, complement, corona, cycle, inositol, paired_hubs,
+  plain, random_cubic, random_latin_square, rooks, union, with_hubs,
 }
 import ./model { Sketch, identity }
 
@@ -20,6 +20,9 @@ pub type Workload =
   | main_piece_at_each_check
   | looking_ahead
   | long_check
+  | handed_relations
+  | many_relations
+  | long_check_of_relations
 
 fn sketch_of(workload: Workload) -> Sketch {
   var rng = random.new(1)
@@ -40,6 +43,9 @@ fn sketch_of(workload: Workload) -> Sketch {
       with_hubs(union(List.filled_by(60, i => cycle(4 + 2 * i)) + [cycle(4000)]), 2)
     :looking_ahead => paired_hubs(34, union(List.filled_by(5, i => cycle(3 + i))))
     :long_check => complement(cfi(random_cubic(60, edit rng), 1))
+    :handed_relations => inositol(3000, _ => false)
+    :many_relations => all_messages(16)
+    :long_check_of_relations => all_but_one(300)
   }
 }
 
