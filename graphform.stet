@@ -10,14 +10,16 @@ import ./engine/helpers
 import ./engine/network { RankedEdge }
 import ./engine/partition { Partition }
 import ./engine/relation_checker
-import ./engine/relations { RankedRelation, tally }
+import ./engine/relations { RankedRelation, are_tidy, tally }
 import ./engine/solver
 import ./engine/spelling
 import ./engine/symmetry { are_orbits }
 import ./isomorphism {
-  are_symmetries, fits, is_in_order, is_isomorphism, is_numbering, links, moved_links,
-  orders_colours,
+  are_in_order, are_least, are_symmetries, meanings, moved_meanings, orders_relation_colours,
+  is_in_order, is_isomorphism, is_numbering, links, moved_links, orders_colours,
 }
+import ./meaning { fits, least_fits, least_list, lists_are_ordered, renumbered }
+import ./related { kept_counts_keep_relations, ranks_relations }
 import ./symmetric { is_ranking, kept_rows_make_a_symmetry }
 
 pub data Edge<E: Owned> { from: Size, to: Size, colour: E }
@@ -32,7 +34,11 @@ pub type Relation<E: Owned> {
   pub readonly colour: E,
 }
 
-pub fn Relation.kind(self) -> RelationKind { RelationKind.all[@kind_rank] }
+pub fn Relation.kind(self) -> RelationKind {
+  claim Int(result) == @kind_rank
+
+  RelationKind.all[@kind_rank]
+}
 
 // A graph whose nodes have colours of type N, and whose edges and relations have colours of type E.
 // Use `()` for no colour. Nodes are numbered from 0 in the order that they're added, and `colours`
@@ -168,6 +174,9 @@ pub fn Graph.relabelled<N: Owned + Copy, E: Owned + Copy + Ordered>(
   claim succeeds == is_numbering(relabelling, @colours.size)
   claim if succeeds { is_isomorphism(self, relabelling, result) }
   claim if succeeds { is_in_order(result.edges, (a, b) => a < b) }
+  claim if succeeds {
+    are_least(result.relations) and are_in_order(result.relations, (a, b) => a < b)
+  }
 
   @relabelled_with(relabelling, (a, b) => a < b)
 }
@@ -185,6 +194,11 @@ pub fn Graph.relabelled_with<N: Owned + Copy, E: Owned + Copy>(
     is_in_order(result.edges, edge_before)
   }
 
+  claim if succeeds { are_least(result.relations) }
+  claim if succeeds and orders_relation_colours(@relations, edge_before) {
+    are_in_order(result.relations, edge_before)
+  }
+
   if relabelling.size != @colours.size { fail InvalidRelabelling {} }
   originals = inverse(relabelling) else fail InvalidRelabelling {}
 
@@ -199,20 +213,83 @@ pub fn Graph.relabelled_with<N: Owned + Copy, E: Owned + Copy>(
     edge_before(a.colour, b.colour)
   })
 
-  var relations = @relations.map(relation => Relation {
-    kind_rank: relation.kind_rank,
-    nodes: spelling.least(relation.kind(), relation.nodes.map(node => relabelling[node])),
-    colour: relation.colour,
-  })
-
-  relations.sort_with((a, b) => {
-    if a.kind_rank != b.kind_rank { return a.kind_rank < b.kind_rank }
-    if a.nodes != b.nodes { return a.nodes < b.nodes }
-    edge_before(a.colour, b.colour)
-  })
-
+  relations = relabelled_relations(@relations, relabelling, edge_before)
   colours = originals.map(node => @colours[node])
   Graph { is_directed: @is_directed, colours, edges, relations }
+}
+
+fn relabelled_relations<E: Owned + Copy>(
+  relations: [Relation<E>],
+  relabelling: [Int],
+  before: fn(E, E) -> Bool,
+) -> List<Relation<E>> {
+  spec size = relabelling.size
+  proved require is_numbering(relabelling, size)
+  proved require every relation in relations { fits(relation.kind(), relation.nodes, size) }
+  claim every relation in result { fits(relation.kind(), relation.nodes, size) }
+  claim is_permutation(meanings(result), moved_meanings(relations, relabelling))
+  claim are_least(result)
+  claim if orders_relation_colours(relations, before) { are_in_order(result, before) }
+
+  var moved = relations.map(relation => relabelled_relation(relation, relabelling))
+  prove identical(meanings(moved), moved_meanings(relations, relabelling))
+  sort_relations(edit moved, before)
+  moved
+}
+
+fn sort_relations<E: Owned + Copy>(edit relations: [Relation<E>], before: fn(E, E) -> Bool) {
+  claim is_permutation(relations, old relations)
+  claim if orders_relation_colours(old relations, before) { are_in_order(relations, before) }
+
+  prove if orders_relation_colours(relations, before) {
+    is_strict_weak_order(relations, (a, b) => comes_before(a, b, before))
+  } by {
+    prove every a in relations {
+      every b in relations {
+        not (comes_before(a, b, before) and comes_before(b, a, before))
+      }
+    } by {
+      lists_are_ordered(a.nodes, b.nodes, b.nodes)
+    }
+
+    prove every a in relations {
+      every b in relations {
+        every c in relations {
+          not comes_before(a, c, before) or comes_before(a, b, before) or comes_before(b, c, before)
+        }
+      }
+    } by {
+      lists_are_ordered(a.nodes, b.nodes, c.nodes)
+    }
+  }
+
+  relations.sort_with((a, b) => comes_before(a, b, before))
+}
+
+fn comes_before<E: Owned>(a: Relation<E>, b: Relation<E>, before: fn(E, E) -> Bool) -> Bool {
+  if a.kind_rank != b.kind_rank { return a.kind_rank < b.kind_rank }
+  if a.nodes != b.nodes { return a.nodes < b.nodes }
+  before(a.colour, b.colour)
+}
+
+fn relabelled_relation<E: Owned + Copy>(relation: Relation<E>, relabelling: [Int]) -> Relation<E> {
+  spec kind = relation.kind()
+  proved require is_numbering(relabelling, relabelling.size),
+    fits(kind, relation.nodes, relabelling.size)
+  claim result.kind() == kind and identical(result.colour, relation.colour)
+  claim result.nodes == least_list(kind, renumbered(relation.nodes, relabelling))
+  claim result.nodes == least_list(kind, result.nodes)
+    and fits(kind, result.nodes, relabelling.size)
+
+  nodes = relation.nodes.map(node => relabelling[node])
+  prove nodes == renumbered(relation.nodes, relabelling)
+  prove fits(kind, nodes, relabelling.size)
+  proof least_fits(kind, nodes, relabelling.size)
+  Relation {
+    kind_rank: relation.kind_rank,
+    nodes: spelling.least(relation.kind(), nodes),
+    colour: relation.colour,
+  }
 }
 
 // Returns where each number is in the list, or none unless it has each of 0..size exactly once.
@@ -285,6 +362,8 @@ pub fn Graph.canonicalise<N: Owned + Copy + Ordered, E: Owned + Copy + Ordered>(
 ) -> Canonical<N, E> fails Problem {
   claim if succeeds { is_isomorphism(self, result.relabelling, result.form.graph) }
   claim if succeeds { is_in_order(result.form.graph.edges, (a, b) => a < b) }
+  claim if succeeds { are_least(result.form.graph.relations) }
+  claim if succeeds { are_in_order(result.form.graph.relations, (a, b) => a < b) }
   claim if succeeds { are_symmetries(result.generators, self) }
   claim if succeeds { are_orbits(result.orbits, result.generators, @colours.size) }
   claim if succeeds { result.work <= work_limit }
@@ -304,6 +383,11 @@ pub fn Graph.canonicalise_with<N: Owned + Copy + Equal, E: Owned + Copy + Equal>
   claim if succeeds { is_isomorphism(self, result.relabelling, result.form.graph) }
   claim if succeeds and orders_colours(@edges, edge_before) {
     is_in_order(result.form.graph.edges, edge_before)
+  }
+
+  claim if succeeds { are_least(result.form.graph.relations) }
+  claim if succeeds and orders_relation_colours(@relations, edge_before) {
+    are_in_order(result.form.graph.relations, edge_before)
   }
 
   claim if succeeds { are_symmetries(result.generators, self) }
@@ -335,6 +419,7 @@ pub fn Graph.canonicalise_with<N: Owned + Copy + Equal, E: Owned + Copy + Equal>
   prove every generator in solution.generators {
     is_isomorphism(self, generator.images(@colours.size), self)
   } by {
+    kept_counts_keep_relations(@relations, ranked.relations, generator.images(@colours.size))
     kept_rows_make_a_symmetry(
       self,
       ranked.nodes,
@@ -365,6 +450,8 @@ fn Graph.ranked<N: Owned + Copy + Equal, E: Owned + Copy + Equal>(
   edge_before: fn(E, E) -> Bool,
 ) -> Ranked fails Problem {
   claim if succeeds { is_ranking(self, result.nodes, result.edges) }
+  claim if succeeds { ranks_relations(result.relations, @relations) }
+  claim if succeeds { are_tidy(result.relations, @colours.size) }
 
   if @is_too_large() { fail :too_large }
   node_ranks = ranks(@colours, (a, b) => a == b, node_before) else fail :unordered_node_colours
@@ -380,6 +467,13 @@ fn Graph.ranked<N: Owned + Copy + Equal, E: Owned + Copy + Equal>(
     nodes: spelling.least(@relations[i].kind(), @relations[i].nodes),
     rank: edge_ranks[@edges.size + i],
   })
+
+  prove every i, relation in @relations {
+    fits(relation.kind(), relations[i].nodes, @colours.size)
+      and relations[i].nodes == least_list(relation.kind(), relations[i].nodes)
+  } by {
+    least_fits(relation.kind(), relation.nodes, @colours.size)
+  }
 
   Ranked { nodes: node_ranks, edges, relations }
 }

@@ -1,19 +1,14 @@
 // What it means for a renumbering to carry one graph onto another. The package's claims are written
 // in these terms. Nothing here is compiled, and it shares no code with what it judges.
 
-import ./graphform { Edge, Graph, RelationKind, Symmetry }
+import ./graphform { Edge, Graph, Relation, Symmetry }
+import ./meaning { Meaning, least_list, meaning, renumbered }
 
 // Whether `images` has each of the numbers 0..size exactly once.
 pub spec fn is_numbering(images: [Int], size: Int) -> Bool {
   images.size == size and every i in 0..size {
     0 <= images[i] < size and every j in 0..i { images[j] != images[i] }
   }
-}
-
-// Whether a graph of this size can have this relation.
-pub spec fn fits(kind: RelationKind, nodes: [Int], size: Int) -> Bool {
-  (every node in nodes { 0 <= node < size })
-    and (kind is not :handed or (nodes.size == 4 and nodes.all_distinct(node => node)))
 }
 
 // The same edge, in a shape that's the same for both ways of writing an undirected one.
@@ -44,8 +39,21 @@ pub spec fn moved_links<E: Owned + Copy>(
   edges.map(edge => link(is_directed, moved(edge, images)))
 }
 
-// Whether renumbering each node of `a` as `images[node]` gives `b`, with every colour, direction
-// and parallel edge, but with the edges in any order.
+pub spec fn meanings<E: Owned + Copy>(relations: [Relation<E>]) -> [Meaning<E>] {
+  relations.map(relation => meaning(relation.kind(), relation.nodes, relation.colour))
+}
+
+pub spec fn moved_meanings<E: Owned + Copy>(
+  relations: [Relation<E>],
+  images: [Int],
+) -> [Meaning<E>] {
+  relations.map(
+    relation => meaning(relation.kind(), renumbered(relation.nodes, images), relation.colour)
+  )
+}
+
+// Whether renumbering each node of `a` as `images[node]` gives `b`, with every colour, direction,
+// parallel edge and relation, but with those in any order and the relations in any spelling.
 pub spec fn is_isomorphism<N: Owned + Copy, E: Owned + Copy>(
   a: Graph<N, E>,
   images: [Int],
@@ -56,6 +64,7 @@ pub spec fn is_isomorphism<N: Owned + Copy, E: Owned + Copy>(
     and is_numbering(images, a.colours.size)
     and (every node in 0..images.size { identical(b.colours[images[node]], a.colours[node]) })
     and is_permutation(links(b.is_directed, b.edges), moved_links(a.is_directed, a.edges, images))
+    and is_permutation(meanings(b.relations), moved_meanings(a.relations, images))
 }
 
 // Whether each of these maps the graph onto itself, and lists the nodes that it moves in order.
@@ -85,8 +94,42 @@ pub spec fn is_in_order<E: Owned + Copy>(edges: [Edge<E>], before: fn(E, E) -> B
   }
 }
 
+// Like `orders_colours`, for relations.
+pub spec fn orders_relation_colours<E: Owned + Copy>(
+  relations: [Relation<E>],
+  before: fn(E, E) -> Bool,
+) -> Bool {
+  is_strict_weak_order(relations, (a, b) => before(a.colour, b.colour))
+}
+
+// Whether each relation is written as its least list.
+pub spec fn are_least<E: Owned + Copy>(relations: [Relation<E>]) -> Bool {
+  every relation in relations {
+    relation.nodes == least_list(relation.kind(), relation.nodes)
+  }
+}
+
+// Whether the relations are sorted by kind, then by list, and then by colour.
+pub spec fn are_in_order<E: Owned + Copy>(
+  relations: [Relation<E>],
+  before: fn(E, E) -> Bool,
+) -> Bool {
+  every later in 0..relations.size {
+    every earlier in 0..later {
+      (a, b) = (relations[earlier], relations[later])
+      (Int(a.kind()), a.nodes) < (Int(b.kind()), b.nodes)
+        or (a.kind() == b.kind() and a.nodes == b.nodes and not before(b.colour, a.colour))
+    }
+  }
+}
+
 // The node that `images` carries to this one.
 pub spec fn origin(images: [Int], node: Int) -> Size { Size.of(images.find(node) else 0) else 0 }
+
+// The renumbering that undoes this one.
+pub spec fn undoing(images: [Int]) -> [Int] {
+  range_list(0, images.size).map(node => Int(origin(images, node)))
+}
 
 pub proof fn origin_undoes(images: [Int]) {
   require is_numbering(images, images.size), images.size <= 1 << 56

@@ -1,11 +1,16 @@
 // Laws about several calls. This file is only here for its proofs, and users can't import it.
 
 import ./engine/symmetry { are_orbits, is_closed }
-import ./graphform { Edge, Graph, Symmetry }
+import ./graphform { Edge, Graph, Relation, Symmetry }
 import ./isomorphism {
-  are_symmetries, is_in_order, is_isomorphism, is_numbering, link, links, moved, moved_links,
-  origin, origin_undoes,
+  are_in_order, are_least, meanings, moved_meanings, undoing, are_symmetries, is_in_order,
+  is_isomorphism, is_numbering, link, links, moved, moved_links, origin, origin_undoes,
 }
+import ./meaning {
+  Meaning, carried, meaning, means_the_same, renumbered, renumbering_keeps_meaning,
+  same_exactly_if_least_is,
+}
+import ./related { carrying_back }
 
 // Graphs that aren't isomorphic never share a form. It's stated for Int colours.
 pub fn equal_forms_are_isomorphic(a: Graph<Int, Int>, b: Graph<Int, Int>) -> ProofOnly<Bool> {
@@ -23,8 +28,8 @@ pub fn equal_forms_are_isomorphic(a: Graph<Int, Int>, b: Graph<Int, Int>) -> Pro
   )
 }
 
-// Applying the returned relabelling is never refused, and gives the form, with its edges in the
-// same order.
+// Applying the returned relabelling is never refused, and gives the form, with its edges and
+// relations in the same order.
 pub fn relabelling_gives_the_form(graph: Graph<Int, Int>) -> Bool {
   claim if succeeds { result }
 
@@ -41,7 +46,7 @@ pub fn only_limits_refuse_a_graph(graph: Graph<Int, Int>, work_limit: Size) -> B
   _ = graph.canonicalise(work_limit) catch problem {
     return match problem {
       :work_limit_exceeded(limit) => limit == work_limit
-      :too_large => max(graph.colours.size, graph.edges.size) > 1 << 30
+      :too_large => is_too_large(graph)
       :unordered_node_colours | :unordered_edge_colours => false
     }
   }
@@ -49,13 +54,42 @@ pub fn only_limits_refuse_a_graph(graph: Graph<Int, Int>, work_limit: Size) -> B
   true
 }
 
-// The order in which a graph's edges were added doesn't show once it's relabelled.
-pub fn edge_order_is_ignored(a: Graph<Int, Int>, b: Graph<Int, Int>, images: [Int]) -> Bool {
+// The limit as README.md gives it.
+fn is_too_large(graph: Graph<Int, Int>) -> Bool {
+  nodes = graph.relations.sum(relation => match relation.kind() {
+    :sequence | :set => 1
+    :ring => Int(relation.nodes.size)
+    :handed => 6
+  })
+
+  edges = graph.relations.sum(relation => match relation.kind() {
+    :sequence | :set => relation.nodes.size + 1
+    :ring => 2 * relation.nodes.size + 1
+    :handed => 25
+  })
+
+  max(graph.colours.size + nodes, graph.edges.size + edges) > 1 << 30
+}
+
+// The order in which a graph's edges and relations were added doesn't show once it's relabelled,
+// and nor does their spelling.
+pub fn order_and_spelling_are_ignored(
+  a: Graph<Int, Int>,
+  b: Graph<Int, Int>,
+  images: [Int],
+) -> Bool {
   proved require a.is_directed == b.is_directed, a.colours == b.colours
   proved require is_permutation(a.edges, b.edges)
+  proved require is_permutation(meanings(a.relations), meanings(b.relations))
   claim if succeeds { result }
 
   (of_a, of_b) = (a.relabelled(images), b.relabelled(images))
+  proof {
+    meanings_move(a.relations, images)
+    meanings_move(b.relations, images)
+    permutation_map(meanings(a.relations), meanings(b.relations), what => carried(what, images))
+  }
+
   proof only_one_image(a, images, of_a, of_b)
   of_a == of_b
 }
@@ -121,6 +155,8 @@ proof fn stays(graph: Graph<Int, Int>, node: Size) {
   unmoved = range_list(0, graph.colours.size)
   prove links(graph.is_directed, graph.edges)
     == moved_links(graph.is_directed, graph.edges, unmoved)
+  prove every relation in graph.relations { renumbered(relation.nodes, unmoved) == relation.nodes }
+  prove meanings(graph.relations) == moved_meanings(graph.relations, unmoved)
   witness(graph, unmoved, node, node)
 }
 
@@ -137,7 +173,7 @@ proof fn meet(graph: Graph<Int, Int>, a: Int, b: Int, place: Int) {
   }
 }
 
-// A relabelling carries a graph onto just one graph whose edges are sorted.
+// A relabelling carries a graph onto just one graph whose edges and relations are sorted.
 proof fn only_one_image(
   graph: Graph<Int, Int>,
   images: [Int],
@@ -146,8 +182,16 @@ proof fn only_one_image(
 ) {
   require is_isomorphism(graph, images, a), is_in_order(a.edges, (x, y) => x < y)
   require is_isomorphism(graph, images, b), is_in_order(b.edges, (x, y) => x < y)
+  require are_least(a.relations), are_in_order(a.relations, (x, y) => x < y)
+  require are_least(b.relations), are_in_order(b.relations, (x, y) => x < y)
   claim a == b
 
+  permutation_transitive(
+    meanings(a.relations),
+    moved_meanings(graph.relations, images),
+    meanings(b.relations),
+  )
+  only_one_listing(a.relations, b.relations)
   d = graph.is_directed
   origin_undoes(images)
   prove links(d, a.edges) == a.edges and links(d, b.edges) == b.edges
@@ -156,6 +200,32 @@ proof fn only_one_image(
     b.edges,
     (x, y) => (x.from, x.to, x.colour) < (y.from, y.to, y.colour),
   )
+}
+
+proof fn only_one_listing(a: [Relation<Int>], b: [Relation<Int>]) {
+  require are_least(a), are_in_order(a, (x, y) => x < y)
+  require are_least(b), are_in_order(b, (x, y) => x < y)
+  require is_permutation(meanings(a), meanings(b))
+  claim a == b
+
+  permutation_sorted(
+    meanings(a),
+    meanings(b),
+    (x, y) => (Int(x.kind), x.nodes, x.colour) < (Int(y.kind), y.nodes, y.colour),
+  )
+
+  prove every i in 0..a.size { meanings(a)[i] == meanings(b)[i] }
+  prove every i in 0..a.size { a[i] == b[i] }
+}
+
+proof fn meanings_move(relations: [Relation<Int>], images: [Int]) {
+  claim meanings(relations).map(what => carried(what, images)) == moved_meanings(relations, images)
+
+  prove every i, relation in relations {
+    carried(meanings(relations)[i], images) == moved_meanings(relations, images)[i]
+  } by {
+    renumbering_keeps_meaning(relation.kind(), relation.nodes, images)
+  }
 }
 
 // Follows one relabelling, and then undoes the other.
@@ -177,6 +247,7 @@ proof fn through_shared_form(
   d = a.is_directed
   r = there_and_back(p, q)
   origin_undoes(q)
+  relations_through_shared_form(a, p, b, q, form)
 
   (from_a, from_b) = (moved_links(d, a.edges, p), moved_links(d, b.edges, q))
   permutation_transitive(from_b, links(d, form.edges), from_a)
@@ -185,6 +256,37 @@ proof fn through_shared_form(
   prove every i in 0..from_a.size { undone(d, q, from_a[i]) == moved_links(d, a.edges, r)[i] }
   prove from_b.map(edge => undone(d, q, edge)) == links(d, b.edges)
   prove from_a.map(edge => undone(d, q, edge)) == moved_links(d, a.edges, r)
+}
+
+proof fn relations_through_shared_form(
+  a: Graph<Int, Int>,
+  p: [Int],
+  b: Graph<Int, Int>,
+  q: [Int],
+  form: Graph<Int, Int>,
+) {
+  require is_isomorphism(a, p, form), is_isomorphism(b, q, form)
+  claim is_permutation(meanings(b.relations), moved_meanings(a.relations, there_and_back(p, q)))
+
+  (r, back) = (there_and_back(p, q), undoing(q))
+  (from_a, from_b) = (moved_meanings(a.relations, p), moved_meanings(b.relations, q))
+  permutation_transitive(from_b, meanings(form.relations), from_a)
+  permutation_map(from_b, from_a, what => carried(what, back))
+  prove every i, relation in b.relations {
+    carried(from_b[i], back) == meanings(b.relations)[i]
+  } by {
+    carrying_back(relation.kind(), relation.nodes, q)
+  }
+
+  prove every i, relation in a.relations {
+    carried(from_a[i], back) == moved_meanings(a.relations, r)[i]
+  } by {
+    renumbering_keeps_meaning(relation.kind(), renumbered(relation.nodes, p), back)
+    prove renumbered(renumbered(relation.nodes, p), back) == renumbered(relation.nodes, r)
+  }
+
+  prove from_b.map(what => carried(what, back)) == meanings(b.relations)
+  prove from_a.map(what => carried(what, back)) == moved_meanings(a.relations, r)
 }
 
 spec fn undone(is_directed: Bool, images: [Int], edge: Edge<Int>) -> Edge<Int> {

@@ -6,7 +6,8 @@ import ./engine/ends { Ends, are_within, ends_like }
 import ./engine/network { Arc, RankedEdge }
 import ./graphform { Edge, Graph }
 import ./isomorphism {
-  is_isomorphism, is_numbering, link, links, moved, moved_links, origin, origin_undoes,
+  is_isomorphism, is_numbering, link, links, meanings, moved, moved_links, moved_meanings, origin,
+  origin_undoes,
 }
 
 // Whether these are the graph's nodes and edges, and only equal colours share a rank.
@@ -43,6 +44,7 @@ pub proof fn kept_rows_make_a_symmetry<N: Owned + Copy, E: Owned + Copy>(
 ) {
   require is_ranking(graph, nodes, edges), ends.holds(graph.is_directed, nodes.size, edges)
   require is_numbering(images, nodes.size), keeps_rows(images, nodes, ends)
+  require is_permutation(meanings(graph.relations), moved_meanings(graph.relations, images))
   claim is_isomorphism(graph, images, graph)
 
   d = graph.is_directed

@@ -3,6 +3,7 @@
 
 import ../isomorphism { is_numbering }
 import ./budget { Budget }
+import ./counting { fills }
 import ./ends { Ends }
 import ./network { Arc }
 import ./symmetry { Symmetry }
@@ -183,19 +184,4 @@ inline fn is_carried_onto(
 
   proof fills(carried(from, wide), to)
   true
-}
-
-// A list that fits into another of the same size leaves nothing over.
-proof fn fills(some_of: [Arc], all: [Arc]) {
-  require some_of.size == all.size, every arc: Arc { some_of.count_of(arc) <= all.count_of(arc) }
-  decreases all.size
-  claim is_permutation(all, some_of)
-
-  if some_of.last() is some(last) {
-    if all.find(last) is some(at) {
-      (fewer, rest) = (some_of[..some_of.size - 1], all.without(at))
-
-      fills(fewer, rest)
-    }
-  }
 }

@@ -45,7 +45,7 @@ pub fn encode(node_ranks: [u32], ends: Ends, tally: Tally) -> Encoded {
     index += 1
   }
 
-  network.encode(all_ranks, ends.joined(Ends.new(true, all_ranks.size, wiring.edges)))
+  network.encode(all_ranks, ends.joined(wiring.ends(all_ranks.size)))
 }
 
 // The edges that leave the helpers. Their ranks come after those of the caller's edges.
@@ -53,6 +53,12 @@ type Wiring { first_rank: u32, edges: List<RankedEdge> = [] }
 
 fn Wiring.join(edit self, from: Int, to: Int, role: Int) {
   @edges.push(RankedEdge { from: u32(from), to: u32(to), rank: @first_rank + u32(role) })
+}
+
+fn Wiring.ends(self, size: Size) -> Ends {
+  require @edges.all(edge => edge.from < size and edge.to < size)
+
+  Ends.new(true, size, @edges)
 }
 
 // Wires up a relation's helpers, which are numbered from `first`, and returns how many it has.

@@ -218,9 +218,9 @@ pub fn SmallTied.sketch(self) -> Sketch {
     var nodes = drawn.first_items(rng.below(7)).map(node => node % size)
     if kind == handed {
       if size < 4 { continue }
-      nodes = Set.of(nodes + turn).keys()[..4].list()
+      nodes = Set.of(nodes + copy turn).keys()[..4].list()
     } else if rng.below(3) == 0 {
-      nodes = nodes + nodes
+      nodes.append(copy nodes)
     }
 
     for _ in 0..=@repeats {
