@@ -18,7 +18,7 @@ import ./isomorphism {
   are_in_order, are_least, are_symmetries, meanings, moved_meanings, orders_relation_colours,
   is_in_order, is_isomorphism, is_numbering, links, moved_links, orders_colours,
 }
-import ./meaning { fits, least_fits, least_list, lists_are_ordered, renumbered }
+import ./meaning { fits, least_fits, least_list, renumbered }
 import ./related { kept_counts_keep_relations, ranks_relations }
 import ./symmetric { is_ranking, kept_rows_make_a_symmetry }
 
@@ -243,24 +243,6 @@ fn sort_relations<E: Owned + Copy>(edit relations: [Relation<E>], before: fn(E, 
 
   prove if orders_relation_colours(relations, before) {
     is_strict_weak_order(relations, (a, b) => comes_before(a, b, before))
-  } by {
-    prove every a in relations {
-      every b in relations {
-        not (comes_before(a, b, before) and comes_before(b, a, before))
-      }
-    } by {
-      lists_are_ordered(a.nodes, b.nodes, b.nodes)
-    }
-
-    prove every a in relations {
-      every b in relations {
-        every c in relations {
-          not comes_before(a, c, before) or comes_before(a, b, before) or comes_before(b, c, before)
-        }
-      }
-    } by {
-      lists_are_ordered(a.nodes, b.nodes, c.nodes)
-    }
   }
 
   relations.sort_with((a, b) => comes_before(a, b, before))
@@ -282,8 +264,6 @@ fn relabelled_relation<E: Owned + Copy>(relation: Relation<E>, relabelling: [Int
     and fits(kind, result.nodes, relabelling.size)
 
   nodes = relation.nodes.map(node => relabelling[node])
-  prove nodes == renumbered(relation.nodes, relabelling)
-  prove fits(kind, nodes, relabelling.size)
   proof least_fits(kind, nodes, relabelling.size)
   Relation {
     kind_rank: relation.kind_rank,

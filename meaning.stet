@@ -133,7 +133,6 @@ proof fn sorted_is_least(sorted: [Int], other: [Int]) {
   claim not other < sorted
 
   if sorted.size > 0 {
-    count_of_positive(sorted, other[0])
     if other[0] == sorted[0] { sorted_is_least(sorted[1..], other[1..]) }
   }
 }
@@ -220,11 +219,4 @@ pub spec fn meaning<C: Owned + Copy>(kind: Kind, nodes: [Int], colour: C) -> Mea
 
 pub spec fn carried<C: Owned + Copy>(what: Meaning<C>, images: [Int]) -> Meaning<C> {
   meaning(what.kind, renumbered(what.nodes, images), what.colour)
-}
-
-pub proof fn lists_are_ordered(a: [Int], b: [Int], c: [Int]) {
-  claim Int(a < b) + Int(a == b) + Int(b < a) == 1
-  claim Int(b < c) + Int(b == c) + Int(c < b) == 1
-  claim Int(a < c) + Int(a == c) + Int(c < a) == 1
-  claim not a < c or a < b or b < c
 }

@@ -155,9 +155,6 @@ proof fn stays(graph: Graph<Int, Int>, node: Size) {
   unmoved = range_list(0, graph.colours.size)
   prove links(graph.is_directed, graph.edges)
     == moved_links(graph.is_directed, graph.edges, unmoved)
-  prove every relation in graph.relations { renumbered(relation.nodes, unmoved) == relation.nodes }
-  prove meanings(graph.relations) == moved_meanings(graph.relations, unmoved)
-  witness(graph, unmoved, node, node)
 }
 
 // Two nodes that can be carried to one place can be carried to each other.
@@ -186,11 +183,6 @@ proof fn only_one_image(
   require are_least(b.relations), are_in_order(b.relations, (x, y) => x < y)
   claim a == b
 
-  permutation_transitive(
-    meanings(a.relations),
-    moved_meanings(graph.relations, images),
-    meanings(b.relations),
-  )
   only_one_listing(a.relations, b.relations)
   d = graph.is_directed
   origin_undoes(images)
@@ -213,9 +205,6 @@ proof fn only_one_listing(a: [Relation<Int>], b: [Relation<Int>]) {
     meanings(b),
     (x, y) => (Int(x.kind), x.nodes, x.colour) < (Int(y.kind), y.nodes, y.colour),
   )
-
-  prove every i in 0..a.size { meanings(a)[i] == meanings(b)[i] }
-  prove every i in 0..a.size { a[i] == b[i] }
 }
 
 proof fn meanings_move(relations: [Relation<Int>], images: [Int]) {
@@ -250,7 +239,6 @@ proof fn through_shared_form(
   relations_through_shared_form(a, p, b, q, form)
 
   (from_a, from_b) = (moved_links(d, a.edges, p), moved_links(d, b.edges, q))
-  permutation_transitive(from_b, links(d, form.edges), from_a)
   permutation_map(from_b, from_a, edge => undone(d, q, edge))
   prove every i in 0..from_b.size { undone(d, q, from_b[i]) == links(d, b.edges)[i] }
   prove every i in 0..from_a.size { undone(d, q, from_a[i]) == moved_links(d, a.edges, r)[i] }

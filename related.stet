@@ -50,15 +50,7 @@ pub proof fn kept_counts_keep_relations<E: Owned + Copy>(
       renumbering_keeps_meaning(relations[i].kind(), relations[i].nodes, images)
     }
 
-    prove every i in 0..ranked.size {
-      identical(coloured(before[i], relations, ranked), meanings(relations)[i])
-    }
-
     prove identical(before.map(what => coloured(what, relations, ranked)), meanings(relations))
-    prove identical(
-      after.map(what => coloured(what, relations, ranked)),
-      moved_meanings(relations, images),
-    )
   }
 }
 
@@ -79,7 +71,6 @@ pub proof fn carrying_back(kind: Kind, nodes: [Int], images: [Int]) {
   claim least_list(kind, renumbered(least_list(kind, renumbered(nodes, images)), undoing(images)))
     == least_list(kind, nodes)
 
-  origin_undoes(images)
   renumbering_keeps_meaning(kind, renumbered(nodes, images), undoing(images))
   prove renumbered(renumbered(nodes, images), undoing(images)) == nodes
 }

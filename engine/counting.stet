@@ -7,8 +7,6 @@ pub proof fn fills<T: Exact>(some_of: [T], all: [T]) {
   claim is_permutation(all, some_of)
 
   if some_of.last() is some(last) {
-    count_of_identical(some_of, last)
-    count_of_identical(all, last)
     if all.find_where(x => identical(x, last)) is some(at) {
       (fewer, rest) = (some_of[..some_of.size - 1], all.without(at))
 
@@ -29,9 +27,7 @@ pub proof fn kept_counts_permute<T: Exact>(items: [T], mapped: [T]) {
 
   claim is_permutation(items, mapped)
 
-  prove every i in 0..items.size { mapped.count_of(mapped[i]) == items.count_of(items[i]) } by {
-    counts_match(items, mapped, items[i], mapped[i])
-  }
+  prove every i in 0..items.size { mapped.count_of(mapped[i]) == items.count_of(items[i]) }
 
   fills(mapped, items)
 }

@@ -103,7 +103,6 @@ fn is_count_kept(
   nodes = relation.nodes.map(node => symmetry.image(node))
   prove nodes == renumbered(relation.nodes, images)
   image = RankedRelation { ..relation, nodes: spelling.least(relation.kind, nodes) }
-  prove meaning_of(image) == carried(meaning_of(relation), images)
   spec all = relations.map(other => meaning_of(other))
   proof counts_match(relations, all, image, meaning_of(image))
   proof counts_match(relations, all, relation, meaning_of(relation))
@@ -127,12 +126,7 @@ fn holders_of(relations: [RankedRelation], size: Size) -> List<List<Int>> {
 
   var holders = List.filled(size, List<Int>())
   for index, relation in relations {
-    invariant holders.size == size and are_holders(holders, relations, index)
-
-    for place, node in relation.nodes {
-      invariant holders.size == size and are_holders(holders, relations, index)
-      invariant every earlier in 0..place { is_listed(holders, relation.nodes[earlier], index) }
-
+    for node in relation.nodes {
       if holders[node].last() != index { holders[node].push(index) }
     }
   }
@@ -161,17 +155,14 @@ fn disturbed_by(symmetry: Symmetry, relations: [RankedRelation], holders: [List<
       disturbed.has(index) or every i in 0..done { not disturbs(symmetry.moves[i], relation) }
     }
 
-    spec before = disturbed
     row = holders[move.from]
     for place, index in row {
-      invariant every other in 0..relations.size { disturbed.has(other) or not before.has(other) }
       invariant every other in row[..place] {
         0 <= other < relations.size
           and (disturbed.has(other) or not disturbs(move, relations[other]))
       }
 
       RankedRelation { kind, nodes, .. } = relations[index]
-      prove kind is not :set or nodes == ascending(nodes)
       if kind is not :set or times_in(nodes, move.from) != times_in(nodes, move.to) {
         disturbed.add(index)
       }
@@ -187,20 +178,7 @@ fn times_in(sorted: [Int], node: Int) -> Int {
 
   start = sorted.partition_point(other => other < node)
   end = sorted.partition_point(other => other <= node)
-  proof count_of_run(sorted, node, start, end)
   end - start
-}
-
-proof fn count_of_run(nodes: [Int], node: Int, start: Int, end: Int) {
-  require 0 <= start <= end <= nodes.size,
-    every i, other in nodes { (other == node) == (start <= i < end) }
-  decreases nodes.size
-  claim nodes.count_of(node) == end - start
-
-  last = nodes.size - 1
-  if last >= 0 {
-    count_of_run(nodes[..last], node, min(start, last), min(end, last))
-  }
 }
 
 proof fn undisturbed_stays(symmetry: Symmetry, size: Int, relation: RankedRelation) {
@@ -214,7 +192,5 @@ proof fn undisturbed_stays(symmetry: Symmetry, size: Int, relation: RankedRelati
   if relation.kind is :set {
     kept_counts_permute(nodes, moved)
     same_exactly_if_least_is(:set, nodes, moved)
-  } else {
-    prove moved == nodes
   }
 }

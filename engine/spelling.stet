@@ -22,10 +22,7 @@ pub fn least(kind: Kind, take nodes: List<Int>) -> List<Int> {
   var result = nodes
   match kind {
     :sequence => {}
-    :set => {
-      result.sort()
-      proof permutation_sorted(result, ascending(old nodes), (a, b) => a < b)
-    }
+    :set => result.sort()
     :ring => result.rotate_left(least_start(result))
     :handed => turn_to_least(edit result)
   }
@@ -42,6 +39,8 @@ fn least_start(ring: [Int]) -> Size {
   var best = 0, rival = 1, tied = 0
   while rival < ring.size and tied < ring.size {
     invariant 0 <= best < rival and 0 <= tied <= ring.size and (first == best or first >= rival)
+
+    // The two rotations agree so far, which is why `beats` can rule out a run of starts.
     invariant tied == 0 or (rival < ring.size and are_tied(ring, best, rival, tied))
 
     (ours, theirs) = (around(ring, best + tied), around(ring, rival + tied))
@@ -86,9 +85,7 @@ proof fn beats(ring: [Int], winner: Int, loser: Int, tied: Int, skipped: Int) {
   (ours, theirs) = (rotated(rotated(ring, winner), skipped), rotated(rotated(ring, loser), skipped))
   prove ours[..tied - skipped] == theirs[..tied - skipped]
   prove ours[tied - skipped] < theirs[tied - skipped]
-  prove ours < theirs
   rotations_add(ring, winner, skipped)
-  rotations_add(ring, loser, skipped)
 }
 
 // The node at a place in the first two laps of a ring.
