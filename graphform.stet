@@ -15,8 +15,8 @@ import ./engine/solver
 import ./engine/spelling
 import ./engine/symmetry { are_orbits }
 import ./isomorphism {
-  are_in_order, are_least, are_symmetries, meanings, moved_meanings, orders_relation_colours,
-  is_in_order, is_isomorphism, is_numbering, links, moved_links, orders_colours,
+  are_in_order, are_least, are_symmetries, is_in_order, is_isomorphism, is_numbering, links,
+  meanings, moved_links, moved_meanings, orders_colours, orders_relation_colours,
 }
 import ./meaning { fits, least_fits, least_list, renumbered }
 import ./related { kept_counts_keep_relations, ranks_relations }

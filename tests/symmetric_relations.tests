@@ -1,9 +1,11 @@
 // Relations that leave large groups, where the search has more helpers than nodes to choose from.
 
 import random { Rng }
-import ./families { cfi, corona, cycle, plain, random_cubic, rooks, shrikhande, union }
+import ./families { cfi, corona, cycle, plain, random_cubic, rooks, shrikhande, union, with_hubs }
+import ./group_order { order_in_primes }
 import ./model {
-  Sketch, closure, handed, identity, permutations, prime_factors, ring, sequence, set,
+  Sketch, Tie, closure, handed, identity, permutations, prime_factors, ring, sequence, set,
+  spellings,
 }
 import ./survey { survey, survey_in_primes }
 
@@ -75,4 +77,64 @@ test "a hard graph keeps its symmetries when relations replace its edges" {
   ties = sketch.links.flat_map(((a, b, _)) => [(kind, [a, b].list(), 0), (kind, [b, a].list(), 0)])
   expect survey_in_primes(Sketch { ..sketch, links: [], ties }, 3).1
     == survey_in_primes(sketch, 1).1
+}
+
+// Rows of nodes, with relations and edges that are repeated all the way along the rows. Refinement
+// can't split a row.
+fn random_rows(edit rng: Rng) -> Sketch {
+  (rows, width) = (1 + rng.below(2), 4 + rng.below(4))
+  var sketch = plain(rows * width, [])
+  for _ in 0..1 + rng.below(2) {
+    kind = rng.below(4)
+    first = random_permutation(rows * width, edit rng)[
+      ..if kind == handed { 4 } else { 2 + rng.below(3) }
+    ].list()
+    is_edge = rng.below(4) == 0
+    for shift in 0..width {
+      nodes = first.map(node => node / width * width + (node + shift) % width)
+      if is_edge {
+        sketch.links.push((nodes[0], nodes[1], 0))
+      } else {
+        sketch.ties.push((kind, nodes, 0))
+      }
+    }
+  }
+
+  sketch
+}
+
+// The same graph with edges alone. Each spelling of a relation gets a node, but a set only gets
+// one.
+fn spelled_out(sketch: Sketch) -> Sketch {
+  var result = Sketch { ..sketch, ties: [] }, counts = Map<Tie, Int>()
+  for (kind, nodes, colour) in sketch.ties {
+    lists: List<List<Int>> = if kind == set { [nodes.sorted()] } else { spellings(kind, nodes) }
+    for list in Set.of(lists) { counts.increment((kind, list, colour)) }
+  }
+
+  for (kind, nodes, colour), count in counts {
+    for place, node in nodes {
+      result.links.push((node, result.colours.size, if kind == set { 0 } else { place }))
+    }
+
+    result.colours.push(1000 * count + 10 * colour + kind)
+  }
+
+  result
+}
+
+test "uneven parts on hubs have the symmetries that spelling out their relations gives" (
+  seed: u32,
+) {
+  set_time_limit(120s)
+  var rng = random.new(seed)
+  parts = List.filled_by(2, _ => random_rows(edit rng))
+  var sketch = union(List.filled_by(1 + rng.below(3), _ => parts[rng.below(2)]))
+  if rng.below(2) == 0 { sketch = with_hubs(sketch, 1 + rng.below(2)) }
+  sketch.is_directed = rng.below(2) == 0
+  size = sketch.colours.size
+  found = spelled_out(sketch).graph().canonicalise()
+  generators = found.generators.map(generator => identity(size).map(node => generator.image(node)))
+  expect survey_in_primes(sketch, 3).1 == order_in_primes(generators, size)
+  expect sketch.graph().canonicalise().orbits == found.orbits[..size]
 }
