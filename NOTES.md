@@ -1,7 +1,9 @@
 # Notes
 
 ## Open questions about the spec
-None.
+- **Does "today's programs keep working" cover a pattern that lists every field of a Graph?** Stet
+  refuses such a pattern once a record has any new field, even a private one, and a graph has to
+  hold its relations. So `Graph { is_directed, colours, edges } = graph` needs a `..` added.
 
 ## Rules that must always hold
 1. Two graphs get equal forms exactly when one renumbering carries the nodes, edges and relations of
@@ -33,5 +35,6 @@ None.
   together, and a fault among them is one of edge colours.
 - An ordering is checked on every pair among up to 64 distinct colours, and that's enough. Beyond
   that, only neighbours are compared.
-- Relations count towards a graph's size, and one that they make too large is refused as any other.
+- Relations count towards a graph's size, and one that they make too large is refused as any other,
+  with the same message.
 - Memory has no limit of its own.

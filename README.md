@@ -2,7 +2,7 @@
 
 Gives a coloured graph a canonical form, which is equal to another's exactly when the two graphs are
 isomorphic. It also finds generators of the graph's symmetries, and the orbits of its nodes. Graphs
-can be directed or undirected, and can have loops and parallel edges.
+can be directed or undirected, and can have loops, parallel edges and relations among several nodes.
 
 Add it to a Stet project with `stet add PATH/TO/graphform me/graphform`, and then:
 
@@ -29,12 +29,13 @@ demo/main.stet is a longer example, whose colours are a variant.
 
 | Call | What it does |
 |-|-|
-| `Graph<N, E>.undirected()`, `.directed()` | Makes an empty graph, with node colours N and edge colours E. |
+| `Graph<N, E>.undirected()`, `.directed()` | Makes an empty graph, with colours N for nodes, and E for edges and relations. |
 | `add_node(colour)` | Returns the new node's number, counting from 0. |
 | `add_edge(from, to, colour)` | Fails with `NoSuchNode` if an end is missing. |
+| `add_relation(kind, nodes, colour)` | Fails with `NoSuchNode` for the first missing node, and otherwise with `InvalidHandedRelation` if a handed one doesn't have exactly four different nodes. |
 | `canonicalise(work_limit)` | Returns the fields below, for colours that have `<`. The limit is optional. |
 | `canonicalise_with(node_before, edge_before, work_limit)` | The same, with your own orderings. |
-| `relabelled(relabelling)`, `relabelled_with(relabelling, edge_before)` | Renumbers the nodes and sorts the edges. |
+| `relabelled(relabelling)`, `relabelled_with(relabelling, edge_before)` | Renumbers the nodes, and sorts the edges and relations. |
 
 | Field | What it holds |
 |-|-|
@@ -46,6 +47,7 @@ demo/main.stet is a longer example, whose colours are a variant.
 
 An ordering has to be total. If it ties two of the graph's unequal colours or goes round in a circle,
 or a colour is NaN, canonicalising fails with `:unordered_node_colours` or `:unordered_edge_colours`.
+Relations' colours count as edge colours, and the two are checked together.
 Two faults can go unnoticed, and give isomorphic graphs different forms, or orbits that are too small:
 - an ordering that isn't transitive, in a graph with over 64 distinct node colours or edge colours
 - an ordering that tells equal colours apart, as one that reads a Set's members unsorted does
@@ -53,12 +55,76 @@ Two faults can go unnoticed, and give isomorphic graphs different forms, or orbi
 Only compare forms that came from the same orderings and the same version of this package.
 `relabelled` and `relabelled_with` don't check the ordering.
 
+## Relations
+A relation has a kind, a list of nodes and a colour. Its kind says which lists mean the same:
+
+| `RelationKind` | Lists that mean the same |
+|-|-|
+| `:sequence` | Only the very same list. |
+| `:set` | The list in any order. |
+| `:ring` | The list rotated, but not reversed. |
+| `:handed` | The list of four different nodes, after an even number of swaps of two places. |
+
+The first three may have any length, even zero, and a repeated node counts each time. A relation
+that's added twice counts twice. It's never the same as an edge, or as one of another kind, and
+whether the graph is directed has no bearing on it.
+
+A handed relation tells a molecule from its mirror image, and a sequence can be a model checker's
+message:
+
+```stet
+import me/graphform { Graph }
+
+// Carbon 0 has four different neighbours. Seen from the first listed, the rest go clockwise.
+fn halomethane(neighbours: [Int]) -> Graph<Text, ()> {
+  var graph = Graph<Text, ()>.undirected()
+  for atom in ["C", "H", "F", "Cl", "Br"] { _ = graph.add_node(atom) }
+  for node in 1..=4 { graph.add_edge(0, node, ()) }
+  graph.add_relation(:handed, neighbours, ())
+  graph
+}
+
+// Five processes, and a message in flight from one to another about a third.
+fn state(from: Int, to: Int, about: Int) -> Graph<(), Text> {
+  var graph = Graph<(), Text>.directed()
+  for _ in 0..5 { _ = graph.add_node(()) }
+  graph.add_relation(:sequence, [from, to, about], "suspect")
+  graph
+}
+
+fn main() {
+  molecule = halomethane([1, 2, 3, 4]).canonicalise().form
+  Console.print("{halomethane([2, 1, 3, 4]).canonicalise().form == molecule}")  // false: mirrored
+  Console.print("{halomethane([2, 3, 1, 4]).canonicalise().form == molecule}")  // true: turned
+
+  found = state(0, 1, 2).canonicalise()
+  Console.print("{state(4, 0, 3).canonicalise().form == found.form}")  // true
+  Console.print("{found.orbits}")  // [0, 1, 2, 3, 3]
+  for relation in found.form.graph.relations {
+    Console.print("{relation.kind()} of {relation.nodes.size}: {relation.colour}")
+  }
+}
+```
+
+`graph.relations` lists them as they were added, each with `kind()`, `nodes` and `colour`. In a form
+or a relabelled graph, each is written as the least list that means the same, and they're sorted by
+kind in the order above, then by list, then by colour.
+
 ## The work limit
 Hard graphs can take exponential time, so a search that needs more than `work_limit` steps fails
 with `:work_limit_exceeded`. A step is roughly one visit to a node or an edge, and the default of a
 billion takes about 5 to 30 seconds. The count is the same on every run, but depends on how the graph
-is numbered. It includes checking the generators, and leaves out the sorting before and after the
-search. A graph with over 2^30 nodes or edges fails with `:too_large`.
+is numbered. It includes searching relations and checking the generators, and leaves out the sorting
+before and after the search.
+
+A graph with over 2^30 nodes or edges fails with `:too_large`. Each relation counts towards both, by
+the length k of its list:
+
+| Kind | Nodes | Edges |
+|-|-:|-:|
+| Sequence or set | 1 | k + 1 |
+| Ring | k | 2k + 1 |
+| Handed | 6 | 25 |
 
 These times are from bench/main.stet, on one core:
 
@@ -70,12 +136,16 @@ These times are from bench/main.stet, on one core:
 | Random, of degree 3 | 50,000 | 75,000 | 0.6 s |
 | Cai-Fürer-Immerman | 4,000 | 6,000 | 1.1 s |
 | Random Latin square | 400 | 11,400 | 1.0 s |
+| Cycle of 100,000 handed carbons | 300,000 | 300,000 | 2.7 s |
+| One set of all the nodes | 1,000,000 | 0 | 1.2 s |
 
 It's slowest where a deep search keeps meeting nodes that look alike but aren't. A
 Cai-Fürer-Immerman graph of 8,000 nodes can exceed the default limit, and so can one of just 300
 nodes that hangs two different strongly regular graphs on each of eight linked hubs. Some graphs
 exceed it that are only large, such as a random one of degree 3 with 600,000 nodes, or the product
-of two stars of 300.
+of two stars of 300. Deeply nested rotations are slow too: a tree in which every inner node is handed
+and has like branches takes over 130 million steps at 1,457 nodes, and each level more multiplies
+that by about 14.
 
 There's no separate limit on memory. A search keeps every symmetry that it finds, and on a large graph
 can use over a gigabyte before the default limit stops it.
@@ -83,13 +153,18 @@ can use over a gigabyte before the default limit stops it.
 ## What's proved
 The proofs are for Int colours and their `<`. They say nothing about a call that panics, and they
 rely on the claims of Stet's own libraries. The laws about several calls are in proved.stet.
-- `add_node` and `add_edge` add exactly what you ask for, and change nothing else. An edge is refused
-  exactly when an end is missing, and then the graph stays as it was.
-- The form is your graph, renumbered by the returned relabelling, with every colour, direction and
-  parallel edge. So two graphs with equal forms are isomorphic.
-- A form's edges are sorted, and `graph.relabelled(relabelling) == form.graph`.
+- `add_node`, `add_edge` and `add_relation` add exactly what you ask for, and change nothing else. An
+  edge is refused exactly when an end is missing. A relation is refused exactly when a node is
+  missing, which names the first, or it's handed without four different nodes. Then the graph stays
+  as it was.
+- The form is your graph, renumbered by the returned relabelling, with every colour, direction,
+  parallel edge and relation, and nothing more. So two graphs with equal forms are isomorphic.
+- Two lists have the same least list exactly when they mean the same, and no list that means the same
+  is less. One swap in a handed relation always changes its meaning, and a second restores it.
+- A form's edges and relations are sorted, each relation is its least list, and
+  `graph.relabelled(relabelling) == form.graph`.
 - `relabelled` refuses exactly the lists that aren't permutations of the nodes, and its result doesn't
-  depend on the order in which the edges were added.
+  depend on the order in which the edges and relations were added, or on how a relation was written.
 - The orbits are exactly those of the returned generators, each named by its smallest node. So two
   nodes never share an orbit unless some symmetry carries one to the other.
 - An answer's `work` is never over the limit, and a search that runs out of steps never gives an
@@ -102,12 +177,14 @@ rely on the claims of Stet's own libraries. The laws about several calls are in 
 The search itself isn't proved. These parts of its answer are checked, for every type of colour, and
 the call panics if one is wrong. Only a bug in this package could cause that. Nothing checks that the
 form is the canonical one, or that no generator is missing.
-- Each generator maps your graph onto itself. For Int colours, it's proved that no other gets past.
+- Each generator maps your graph onto itself, relations included, and moves only your nodes. For Int
+  colours, it's proved that no other gets past.
 - The search's order has each node once.
 - Indexes and arithmetic that the compiler couldn't prove.
 
-The check on generators visits the edges of each node that they move. It adds up to about a tenth to
-most of the benchmark's times, and doubles that of a dense graph with hundreds of large generators.
+The check on generators visits the edges and relations of each node that they move. Without relations,
+it adds up to about a tenth to most of the benchmark's times, and doubles that of a dense graph with
+hundreds of large generators.
 
 ## What's only tested
 - Isomorphic graphs get equal forms. The tests shuffle graphs, compare small ones with a model that
@@ -115,11 +192,14 @@ most of the benchmark's times, and doubles that of a dense graph with hundreds o
 - The generators generate all the symmetries, and so no orbit is too small. Small graphs are compared
   with that model. Hard ones of up to about 60 nodes, which mix colours, loops, parallel edges and
   directions, are compared with a backtracking model. Larger ones have groups of known sizes.
+- Both of those for graphs with relations. Small ones are compared with the model that tries every
+  permutation, and ones of up to about 40 nodes with a graph that spells the relations out as edges.
+- A graph without relations has the answers and the work that it had before there were any.
 - No generator is the identity, and they're fewer than the nodes.
 - The limit bounds the time. test/work.py measures what the search really does for each step that it
   counts, on graphs that stress its different parts, and other tests pin the counts.
 - The checks above never panic, and the search finishes on the benchmark's graphs.
 - Colours of other types, your own orderings, and the refusal of one that isn't total.
 
-A graph with one node too many is tested to fail with `:too_large`. No test has too many edges, or a
-graph that's just within the limits, since those need tens of gigabytes.
+A graph with one node too many is tested to fail with `:too_large`, with and without relations. No
+test has too many edges, or a graph that's just within the limits, since those need many gigabytes.
