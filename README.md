@@ -126,7 +126,7 @@ the length k of its list:
 | Ring | k | 2k + 1 |
 | Handed | 6 | 25 |
 
-These times are from bench/main.stet, on one core:
+These times are from bench/main.stet and bench/relations.stet, on one core:
 
 | Graph | Nodes | Edges | Time |
 |-|-:|-:|-:|

@@ -4,15 +4,15 @@
 import graphform { Form }
 import random { Rng }
 import ../tests/families {
-  all_messages, binary_tree, cfi, complement, complete, corona, cycle, hypercube, inositol,
-  latin_square, paired_hubs, paley, plain, product, projective_plane, random_cubic,
-  random_latin_square, rooks, shrikhande, star, union, with_hubs,
+  binary_tree, cfi, complement, complete, corona, cycle, hypercube, latin_square, paired_hubs,
+  paley, plain, product, projective_plane, random_cubic, random_latin_square, rooks, shrikhande,
+  star, union, with_hubs,
 }
-import ../tests/model { Sketch, identity, set }
+import ../tests/model { Sketch, identity }
 
-data AnswersDiffer { name: Text }
+pub data AnswersDiffer { name: Text }
 
-fn measure(name: Str, make: fn(edit Rng) -> Sketch) {
+pub fn measure(name: Str, make: fn(edit Rng) -> Sketch) {
   if not Env.args().all(word => name.contains(word)) { return }
 
   var rng = random.new(1)
@@ -95,11 +95,4 @@ fn main() {
   } else {
     shrikhande()
   }))))
-
-  measure("handed carbons", (edit _) => inositol(100_000, _ => false))
-  measure("messages", (edit _) => all_messages(30))
-  measure("one set", (edit _) => Sketch {
-    ..plain(1_000_000, []),
-    ties: [(set, identity(1_000_000), 0)],
-  })
 }
