@@ -1,9 +1,11 @@
 # Notes
 
 ## Open questions about the spec
-- **Does "today's programs keep working" cover a pattern that lists every field of a Graph?** Stet
-  refuses such a pattern once a record has any new field, even a private one, and a graph has to
-  hold its relations. So `Graph { is_directed, colours, edges } = graph` needs a `..` added.
+- **May a form's mirror image renumber its nodes?** The ticket for mirror images says that every node
+  keeps its number, but for some forms that breaks rules 1 and 2. An atom with two like neighbours is
+  its own mirror image, so it has to get its own form back, and that takes swapping those two. The
+  rules win: a form's nodes are renumbered just when keeping their numbers wouldn't give the
+  canonical form. A graph's nodes, and so those of `form.graph`, always keep theirs.
 
 ## Rules that must always hold
 1. Two graphs get equal forms exactly when one renumbering carries the nodes, edges and relations of
@@ -18,6 +20,8 @@
 6. A search that exceeds its work limit says so, and gives me no form. Searching relations counts.
 7. Every answer speaks only of what I added: the form has just my nodes, edges and relations, and
    the relabelling, generators and orbits have just my nodes.
+8. Mirroring a graph or a form twice gives back exactly what I started with.
+9. A graph or a form with no handed relation is equal to its mirror image.
 
 ## Other rules
 - Loops and parallel edges count, so two single bonds differ from one. So does a relation that's
@@ -31,6 +35,10 @@
   exactly four different nodes. The graph then stays as it was.
 - A graph keeps its relations in the order and the spelling that they were added in. Relabelling
   writes each as the least list that means the same, and sorts them by kind, list and colour.
+- A graph's mirror image has the first two places of every handed relation swapped, and nothing else
+  changed or reordered. Asking for it never fails, whatever the colours, and I can go on adding to it.
+- A form's mirror image is the form of its graph's mirror image. I give it the orderings that made
+  the form, and it can fail as canonicalising does. Without a handed relation, it never fails.
 - An ordering that ties two unequal colours is refused. Edges' and relations' colours are checked
   together, and a fault among them is one of edge colours.
 - An ordering is checked on every pair among up to 64 distinct colours, and that's enough. Beyond
