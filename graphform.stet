@@ -163,6 +163,17 @@ fn are_four_different(nodes: [Int]) -> Bool {
   a != b and a != c and a != d and b != c and b != d and c != d
 }
 
+// Returns the graph with the first two places of every handed relation swapped, and all else as it
+// is. The original is copied if it's used again, so this also works for colours that can't be.
+pub fn Graph.mirrored(take self) -> Graph<N, E> {
+  var mirror = self
+  for edit relation in mirror.relations {
+    if relation.kind() is :handed { relation.nodes.swap(0, 1) }
+  }
+
+  mirror
+}
+
 // Returns the graph in which each node has the number `relabelling[node]`. Its edges are sorted by
 // their ends and then their colours. Its relations are each written as the least list that means
 // the same, and sorted by kind, list and colour. So `==` on two results ignores how either was

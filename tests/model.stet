@@ -59,6 +59,15 @@ pub fn Sketch.moved(self, images: [Int]) -> Sketch {
   Sketch { is_directed: @is_directed, colours, links: links.sorted(), ties: ties.sorted() }
 }
 
+// Swaps the first two places of every handed relation.
+pub fn Sketch.mirrored(self) -> Sketch {
+  ties = @ties.map(((kind, nodes, colour)) => {
+    (kind, if kind == handed { [nodes[1], nodes[0]] + nodes[2..] } else { nodes }, colour)
+  })
+
+  Sketch { ..self, ties }
+}
+
 fn least(kind: Int, nodes: [Int]) -> List<Int> {
   if kind == set { return nodes.sorted() }  // A long one has too many spellings to list.
   spellings(kind, nodes).min() else panic("a list means the same as itself")
