@@ -299,7 +299,7 @@ fn inverse(numbers: [Int]) -> List<Int>? {
   places
 }
 
-// A graph in its canonical numbering. Only `canonicalise` makes one. It can be compared, ordered
+// A graph in its canonical numbering. Only canonicalising makes one. It can be compared, ordered
 // and used as a key whenever its colours can.
 pub type Form<N: Owned, E: Owned> { pub readonly graph: Graph<N, E> }
 
@@ -430,6 +430,27 @@ pub fn Graph.canonicalise_with<N: Owned + Copy + Equal, E: Owned + Copy + Equal>
     orbits,
     work: budget.spent,
   }
+}
+
+// Returns the form of the mirror image, for a form that `canonicalise` made. It searches again, and
+// may renumber the nodes, since swapping the places alone often leaves a numbering that isn't the
+// canonical one. An atom with two like neighbours, for one, has to get its own form back.
+pub fn Form.mirrored<N: Owned + Copy + Ordered, E: Owned + Copy + Ordered>(
+  self,
+  work_limit: Size = default_work_limit,
+) -> Form<N, E> fails Problem {
+  @mirrored_with((a, b) => a < b, (a, b) => a < b, work_limit)
+}
+
+// Like `mirrored`, for a form that `canonicalise_with` made. Give it the same orderings.
+pub fn Form.mirrored_with<N: Owned + Copy + Equal, E: Owned + Copy + Equal>(
+  self,
+  node_before: fn(N, N) -> Bool,
+  edge_before: fn(E, E) -> Bool,
+  work_limit: Size = default_work_limit,
+) -> Form<N, E> fails Problem {
+  if not @graph.relations.any(relation => relation.kind() is :handed) { return self }
+  @graph.mirrored().canonicalise_with(node_before, edge_before, work_limit).form
 }
 
 // A graph whose colours have been replaced by their ranks.

@@ -1,0 +1,146 @@
+// The mirror image of a form.
+
+import graphform { Form, Graph }
+import random
+import ./families { inositol, star }
+import ./model { Sketch, SmallTied, handed, identity, ring, sketch_of }
+
+fn form_of(sketch: Sketch) -> Form<Int, Int> { sketch.graph().canonicalise().form }
+
+// Node 0 is joined to four others.
+fn atom(colours: [Int], neighbours: [Int]) -> Sketch {
+  Sketch { ..star(5), colours: colours.list(), ties: [(handed, neighbours.list(), 0)] }
+}
+
+test "a form's mirror image finds the other hand in a catalogue" {
+  left = form_of(atom([0, 1, 2, 3, 4], [1, 2, 3, 4]))
+  right = form_of(atom([0, 1, 2, 3, 4], [2, 1, 3, 4]))
+  expect sketch_of(left.mirrored().graph) == atom([0, 1, 2, 3, 4], [1, 2, 4, 3])
+  expect sketch_of(left.graph) == atom([0, 1, 2, 3, 4], [1, 2, 3, 4])
+  expect left < left.mirrored()
+
+  catalogue = Map<Form<Int, Int>, Text>.of_pairs([(left, "left"), (right, "right")])
+  expect catalogue.get(left.mirrored()) == "right"
+  expect catalogue.get(right.mirrored()) == "left"
+}
+
+test "a form's mirror image follows the caller's ordering" {
+  graph = atom([0, 1, 2, 3, 4], [1, 2, 3, 4]).graph()
+  form = graph.canonicalise_with((a, b) => a > b, (a, b) => a < b).form
+  sketch = sketch_of(form.graph)
+  expect sketch.colours == [4, 3, 2, 1, 0] and sketch.ties == [(handed, [0, 1, 2, 3], 0)]
+  expect sketch_of(form.mirrored_with((a, b) => a > b, (a, b) => a < b).graph)
+    == Sketch { ..sketch, ties: [(handed, [0, 1, 3, 2], 0)] }
+}
+
+test "a form's mirror image has its relations sorted again" {
+  ties = [(handed, [0, 1, 2, 3].list(), 1), (handed, [0, 1, 3, 2].list(), 2)]
+  form = form_of(Sketch { colours: [0, 1, 2, 3], links: [], ties })
+  expect sketch_of(form.mirrored().graph).ties
+    == [(handed, [0, 1, 2, 3], 2), (handed, [0, 1, 3, 2], 1)]
+}
+
+test "a form without a handed relation is its own mirror image, and needs no search" {
+  form = form_of(
+    each(
+      Sketch { colours: [], links: [] },
+      Sketch {
+        is_directed: true,
+        colours: [0, 0, 0],
+        links: [(0, 1, 0)],
+        ties: [(ring, [0, 1, 2], 0)],
+      },
+    )
+  )
+
+  expect form.mirrored() == form
+  expect form.mirrored(work_limit: 0) == form
+}
+
+test "a form of 100,000 nodes is mirrored, and mirrored back" {
+  set_time_limit(120s)
+  ties = identity(99_997).map(i => (handed, [i, i + 1, i + 2, i + 3].list(), 0))
+  sketch = Sketch { colours: identity(100_000), links: [], ties }
+  form = form_of(sketch)
+  mirror = form.mirrored()
+  turned = identity(99_997).map(i => (handed, [i, i + 1, i + 3, i + 2].list(), 0))
+  expect sketch_of(mirror.graph) == Sketch { ..sketch, ties: turned }
+  expect mirror.mirrored() == form
+}
+
+// Keeping the nodes' numbers would give this molecule a second form, which no catalogue has.
+test "an atom with two like neighbours gets its own form back" {
+  form = form_of(atom([0, 1, 1, 2, 3], [1, 2, 3, 4]))
+  expect form.mirrored() == form
+  expect form.graph.mirrored().relabelled(identity(5)) != form.graph
+}
+
+test "seven inositols are their own mirror images, and the other two are each other's" {
+  forms = Set.of(identity(64).map(bits => form_of(inositol(6, i => ((bits >> i) & 1) == 1))))
+  expect forms.all(form => forms.has(form.mirrored()))
+  expect (forms.size, forms.count(form => form.mirrored() == form)) == (9, 7)
+}
+
+test "a form's mirror image is the form of the model's, and mirrors back" (
+  small: SmallTied,
+  seed: u32,
+) {
+  var rng = random.new(seed)
+  sketch = small.sketch()
+  (form, mirror) = (form_of(sketch), form_of(sketch).mirrored())
+  expect mirror == form_of(sketch.mirrored().shuffled(edit rng))
+  expect mirror.mirrored() == form
+  expect (mirror == form) == (sketch.mirrored().least_numbering() == sketch.least_numbering())
+  expect mirror.graph == form.graph.mirrored().canonicalise().form.graph
+}
+
+fn before(rises: Bool, a: Int, b: Int) -> Bool {
+  if rises { a < b } else { a > b }
+}
+
+fn form_under(sketch: Sketch, nodes_rise: Bool, edges_rise: Bool) -> Form<Int, Int> {
+  sketch.graph()
+    .canonicalise_with((x, y) => before(nodes_rise, x, y), (x, y) => before(edges_rise, x, y)).form
+}
+
+fn mirrored_under(form: Form<Int, Int>, nodes_rise: Bool, edges_rise: Bool) -> Form<Int, Int> {
+  form.mirrored_with((x, y) => before(nodes_rise, x, y), (x, y) => before(edges_rise, x, y))
+}
+
+// Most nodes look alike but for their relations, so the colours of those decide the numbering.
+test "a form's mirror image is the form of the model's under the caller's orderings too" (
+  seed: u32,
+) {
+  var rng = random.new(seed), nodes = identity(6)
+  var sketch = Sketch { colours: List.filled_by(6, _ => rng.below(4) / 3), links: [] }
+  for _ in 0..1 + rng.below(3) {
+    rng.shuffle(edit nodes)
+    sketch.ties.push((handed, nodes[..4], rng.below(3)))
+    if rng.below(2) == 0 { sketch.links.push((nodes[3], nodes[4], rng.below(3))) }
+  }
+
+  (nodes_rise, edges_rise) = (each(true, false), each(true, false))
+  form = form_under(sketch, nodes_rise, edges_rise)
+  mirror = mirrored_under(form, nodes_rise, edges_rise)
+  expect mirror == form_under(sketch.mirrored().shuffled(edit rng), nodes_rise, edges_rise)
+  expect mirrored_under(mirror, nodes_rise, edges_rise) == form
+}
+
+type Element = carbon | hydrogen | fluorine | chlorine
+
+test "a form can be mirrored though its colours have no `<`" {
+  var graph = Graph<Element, ()>.undirected()
+  for element in Element.all { _ = graph.add_node(element) }
+  graph.add_relation(:handed, [0, 1, 2, 3], ())
+  form = graph.canonicalise_with((a, b) => Int(a) < Int(b), (_, _) => false).form
+  mirror = form.mirrored_with((a, b) => Int(a) < Int(b), (_, _) => false)
+  expect mirror.graph.colours == Element.all and mirror.graph.relations[0].nodes == [0, 1, 3, 2]
+}
+
+test "mirroring a form keeps to the work limit, and refuses an ordering that isn't total" {
+  form = form_of(inositol(6, i => i == 0))
+  found = form.graph.mirrored().canonicalise()
+  expect form.mirrored(work_limit: found.work) == found.form
+  expect form.mirrored(work_limit: found.work - 1) fails :work_limit_exceeded(_)
+  expect form.mirrored_with((_, _) => false, (a, b) => a < b) fails :unordered_node_colours
+}
