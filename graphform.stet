@@ -15,10 +15,12 @@ import ./engine/solver
 import ./engine/spelling
 import ./engine/symmetry { are_orbits }
 import ./isomorphism {
-  are_in_order, are_least, are_symmetries, is_in_order, is_isomorphism, is_numbering, links,
-  meanings, moved_links, moved_meanings, orders_colours, orders_relation_colours,
+  are_in_order, are_isomorphic, are_least, are_symmetries, has_no_hand, is_in_order, is_isomorphism,
+  is_mirror_image, is_numbering, links, meanings, moved_links, moved_meanings, orders_colours,
+  orders_relation_colours,
 }
 import ./meaning { fits, least_fits, least_list, renumbered }
+import ./mirror { no_hand_is_its_own_mirror }
 import ./related { kept_counts_keep_relations, ranks_relations }
 import ./symmetric { is_ranking, kept_rows_make_a_symmetry }
 
@@ -166,12 +168,15 @@ fn are_four_different(nodes: [Int]) -> Bool {
 // Returns the graph with the first two places of every handed relation swapped, and all else as it
 // is. The original is copied if it's used again, so this also works for colours that can't be.
 pub fn Graph.mirrored(take self) -> Graph<N, E> {
-  var mirror = self
-  for edit relation in mirror.relations {
+  claim is_mirror_image(old self, result)
+  claim never panics
+
+  var result = self
+  for edit relation in result.relations {
     if relation.kind() is :handed { relation.nodes.swap(0, 1) }
   }
 
-  mirror
+  result
 }
 
 // Returns the graph in which each node has the number `relabelling[node]`. Its edges are sorted by
@@ -439,6 +444,10 @@ pub fn Form.mirrored<N: Owned + Copy + Ordered, E: Owned + Copy + Ordered>(
   self,
   work_limit: Size = default_work_limit,
 ) -> Form<N, E> fails Problem {
+  claim if has_no_hand(@graph) { succeeds and identical(result, self) }
+  claim if succeeds { are_isomorphic(@graph.mirrored(), result.graph) }
+  claim if fails :work_limit_exceeded(limit) { limit == work_limit and Budget.spend failed _ }
+
   @mirrored_with((a, b) => a < b, (a, b) => a < b, work_limit)
 }
 
@@ -449,6 +458,12 @@ pub fn Form.mirrored_with<N: Owned + Copy + Equal, E: Owned + Copy + Equal>(
   edge_before: fn(E, E) -> Bool,
   work_limit: Size = default_work_limit,
 ) -> Form<N, E> fails Problem {
+  claim if has_no_hand(@graph) { succeeds and identical(result, self) }
+  claim if succeeds { are_isomorphic(@graph.mirrored(), result.graph) }
+  claim before Budget.new(limit) { limit == work_limit }
+  claim if fails :work_limit_exceeded(limit) { limit == work_limit and Budget.spend failed _ }
+
+  proof if has_no_hand(@graph) { no_hand_is_its_own_mirror(@graph, @graph.mirrored()) }
   if not @graph.relations.any(relation => relation.kind() is :handed) { return self }
   @graph.mirrored().canonicalise_with(node_before, edge_before, work_limit).form
 }

@@ -2,7 +2,7 @@
 // in these terms. Nothing here is compiled, and it shares no code with what it judges.
 
 import ./graphform { Edge, Graph, Relation, Symmetry }
-import ./meaning { Meaning, least_list, meaning, renumbered }
+import ./meaning { Meaning, least_list, meaning, reflected, renumbered }
 
 // Whether `images` has each of the numbers 0..size exactly once.
 pub spec fn is_numbering(images: [Int], size: Int) -> Bool {
@@ -76,6 +76,30 @@ pub spec fn are_symmetries<N: Owned + Copy, E: Owned + Copy>(
   every symmetry in symmetries {
     symmetry.is_tidy(size) and is_isomorphism(graph, symmetry.images(size), graph)
   }
+}
+
+// Whether `b` is `a` with the first two places of every handed relation swapped, and nothing else.
+pub spec fn is_mirror_image<N: Owned, E: Owned>(a: Graph<N, E>, b: Graph<N, E>) -> Bool {
+  b.is_directed == a.is_directed
+    and identical(b.colours, a.colours)
+    and identical(b.edges, a.edges)
+    and b.relations.size == a.relations.size
+    and every i in 0..a.relations.size { is_reflection(a.relations[i], b.relations[i]) }
+}
+
+pub spec fn is_reflection<E: Owned>(a: Relation<E>, b: Relation<E>) -> Bool {
+  b.kind() == a.kind() and b.nodes == reflected(a.kind(), a.nodes) and identical(b.colour, a.colour)
+}
+
+pub spec fn has_no_hand<N: Owned, E: Owned>(graph: Graph<N, E>) -> Bool {
+  every relation in graph.relations { relation.kind() is not :handed }
+}
+
+pub spec fn are_isomorphic<N: Owned + Copy, E: Owned + Copy>(
+  a: Graph<N, E>,
+  b: Graph<N, E>,
+) -> Bool {
+  any images: List<Int> { is_isomorphism(a, images, b) }
 }
 
 // Whether `before` is a total order on the colours that these edges have, apart from ties.

@@ -116,6 +116,20 @@ pub proof fn each_swap_turns_the_hand(nodes: [Int], size: Int, i: Int, j: Int, k
   claim means_the_same(:handed, nodes, nodes.swapped(i, j).swapped(k, l))
 }
 
+// A relation's list as a mirror shows it.
+pub spec fn reflected(kind: Kind, nodes: [Int]) -> [Int] {
+  if kind is :handed and nodes.size == 4 { [nodes[1], nodes[0], nodes[2], nodes[3]] } else { nodes }
+}
+
+// It makes no difference which spelling is reflected.
+pub proof fn reflecting_keeps_meaning(kind: Kind, nodes: [Int]) {
+  claim least_list(kind, reflected(kind, least_list(kind, nodes)))
+    == least_list(kind, reflected(kind, nodes))
+
+  least_is_least(kind, nodes, nodes)
+  same_exactly_if_least_is(kind, reflected(kind, nodes), reflected(kind, least_list(kind, nodes)))
+}
+
 // The least list is one of a relation's spellings, and no other spelling is less.
 pub proof fn least_is_least(kind: Kind, nodes: [Int], other: [Int]) {
   claim means_the_same(kind, nodes, least_list(kind, nodes))

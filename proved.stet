@@ -1,15 +1,17 @@
 // Laws about several calls. This file is only here for its proofs, and users can't import it.
 
 import ./engine/symmetry { are_orbits, is_closed }
-import ./graphform { Edge, Graph, Relation, Symmetry }
+import ./graphform { Edge, Form, Graph, Relation, Symmetry }
 import ./isomorphism {
-  are_in_order, are_least, meanings, moved_meanings, undoing, are_symmetries, is_in_order,
-  is_isomorphism, is_numbering, link, links, moved, moved_links, origin, origin_undoes,
+  are_in_order, are_isomorphic, are_least, has_no_hand, meanings, moved_meanings, undoing,
+  are_symmetries, is_in_order, is_isomorphism, is_numbering, link, links, moved, moved_links,
+  origin, origin_undoes,
 }
 import ./meaning {
   Meaning, carried, meaning, means_the_same, renumbered, renumbering_keeps_meaning,
   same_exactly_if_least_is,
 }
+import ./mirror { mirroring_keeps_isomorphism }
 import ./related { carrying_back }
 
 // Graphs that aren't isomorphic never share a form. It's stated for Int colours.
@@ -109,6 +111,69 @@ pub fn orbits_only_join_symmetric_nodes(
   }
 
   proof_only(found.orbits[a] != found.orbits[b] or can_carry(graph, a, b))
+}
+
+// Mirroring a graph twice gives it back, and once does exactly if it has no handed relation.
+pub proof fn mirroring_undoes_itself(graph: Graph<Int, Int>) {
+  claim graph.mirrored().mirrored() == graph
+  claim (graph.mirrored() == graph) == has_no_hand(graph)
+}
+
+// A catalogue never offers a graph as the mirror image of another unless it really is.
+pub fn only_a_mirror_image_is_found(a: Graph<Int, Int>, b: Graph<Int, Int>) -> ProofOnly<Bool> {
+  claim if succeeds { result }
+
+  (of_a, of_b) = (a.canonicalise(), b.canonicalise())
+  sought = of_a.form.mirrored()
+  proof if sought == of_b.form {
+    (mirror, form) = (a.mirrored(), of_a.form.graph.mirrored())
+    mirroring_keeps_isomorphism(a, of_a.relabelling, of_a.form.graph, mirror, form)
+    through_two_forms(mirror, of_a.relabelling, form, b, of_b.relabelling, sought.graph)
+  }
+
+  proof_only(sought != of_b.form or are_isomorphic(a.mirrored(), b))
+}
+
+// A form's mirror image is written as any form is.
+pub fn a_mirrored_form_is_sorted(graph: Graph<Int, Int>) -> ProofOnly<Bool> {
+  claim if succeeds { result }
+
+  found = graph.canonicalise().form.mirrored().graph
+  proof_only(
+    is_in_order(found.edges, (a, b) => a < b)
+      and are_least(found.relations)
+      and are_in_order(found.relations, (a, b) => a < b)
+  )
+}
+
+// With Int colours, mirroring a form only ever fails for the work limit or the graph's size.
+pub fn only_limits_refuse_a_mirror_image(form: Form<Int, Int>, work_limit: Size) -> Bool {
+  claim result
+
+  _ = form.mirrored(work_limit) catch problem {
+    return problem is :work_limit_exceeded(_) | :too_large
+  }
+
+  true
+}
+
+proof fn through_two_forms(
+  a: Graph<Int, Int>,
+  p: [Int],
+  near: Graph<Int, Int>,
+  b: Graph<Int, Int>,
+  q: [Int],
+  far: Graph<Int, Int>,
+) {
+  require is_isomorphism(a, p, near), are_isomorphic(near, far), is_isomorphism(b, q, far)
+  claim are_isomorphic(a, b)
+
+  prove every r: List<Int> {
+    if is_isomorphism(near, r, far) { are_isomorphic(a, b) }
+  } by {
+    through_shared_form(b, q, near, r, far)
+    through_shared_form(a, p, b, there_and_back(q, r), near)
+  }
 }
 
 spec fn can_carry(graph: Graph<Int, Int>, from: Int, to: Int) -> Bool {
