@@ -1,9 +1,8 @@
 // How mirror images and isomorphisms go together.
 
-import ./graphform { Graph, Relation }
+import ./graphform { Graph }
 import ./isomorphism {
-  are_isomorphic, has_no_hand, is_isomorphism, is_mirror_image, is_reflection, links, meanings,
-  moved_links, moved_meanings,
+  are_isomorphic, has_no_hand, is_isomorphism, is_mirror_image, meanings, moved_meanings,
 }
 import ./meaning { Meaning, meaning, reflected, reflecting_keeps_meaning, renumbered }
 
@@ -15,13 +14,7 @@ pub proof fn no_hand_is_its_own_mirror<N: Owned + Copy, E: Owned + Copy>(
   claim are_isomorphic(mirror, graph)
 
   unmoved = range_list(0, graph.colours.size)
-  prove identical(
-    links(graph.is_directed, graph.edges),
-    moved_links(graph.is_directed, graph.edges, unmoved),
-  )
-  prove every relation in graph.relations { renumbered(relation.nodes, unmoved) == relation.nodes }
   prove identical(meanings(graph.relations), moved_meanings(mirror.relations, unmoved))
-  prove is_isomorphism(mirror, unmoved, graph)
 }
 
 // A renumbering that carries one graph onto another does the same for their mirror images.

@@ -171,6 +171,7 @@ proof fn through_two_forms(
   prove every r: List<Int> {
     if is_isomorphism(near, r, far) { are_isomorphic(a, b) }
   } by {
+    // This carries b onto `near`, which a and b then share.
     through_shared_form(b, q, near, r, far)
     through_shared_form(a, p, b, there_and_back(q, r), near)
   }
