@@ -36,6 +36,8 @@ demo/main.stet is a longer example, whose colours are a variant.
 | `canonicalise(work_limit)` | Returns the fields below, for colours that have `<`. The limit is optional. |
 | `canonicalise_with(node_before, edge_before, work_limit)` | The same, with your own orderings. |
 | `relabelled(relabelling)`, `relabelled_with(relabelling, edge_before)` | Renumbers the nodes, and sorts the edges and relations. |
+| `mirrored()` | Returns the graph's mirror image. It never fails. |
+| `form.mirrored(work_limit)`, `form.mirrored_with(node_before, edge_before, work_limit)` | Returns the form of the mirror image. The limit is optional. |
 
 | Field | What it holds |
 |-|-|
@@ -73,7 +75,7 @@ A handed relation tells a molecule from its mirror image, and a sequence can be 
 message:
 
 ```stet
-import me/graphform { Graph }
+import me/graphform { Form, Graph }
 
 // Carbon 0 has four different neighbours. Seen from the first listed, the rest go clockwise.
 fn halomethane(neighbours: [Int]) -> Graph<Text, ()> {
@@ -97,6 +99,13 @@ fn main() {
   Console.print("{halomethane([2, 1, 3, 4]).canonicalise().form == molecule}")  // false: mirrored
   Console.print("{halomethane([2, 3, 1, 4]).canonicalise().form == molecule}")  // true: turned
 
+  // Is a molecule's mirror image in the catalogue already?
+  var catalogue = Map<Form<Text, ()>, Text>()
+  catalogue[molecule] = "left"
+  Console.print(catalogue.get(molecule.mirrored()) else "unknown")  // unknown
+  catalogue[halomethane([2, 1, 3, 4]).canonicalise().form] = "right"
+  Console.print(catalogue.get(molecule.mirrored()) else "unknown")  // right
+
   found = state(0, 1, 2).canonicalise()
   Console.print("{state(4, 0, 3).canonicalise().form == found.form}")  // true
   Console.print("{found.orbits}")  // [0, 1, 2, 3, 3]
@@ -109,6 +118,24 @@ fn main() {
 `graph.relations` lists them as they were added, each with `kind()`, `nodes` and `colour`. In a form
 or a relabelled graph, each is written as the least list that means the same, and they're sorted by
 kind in the order above, then by list, then by colour.
+
+## Mirror images
+`graph.mirrored()` swaps the first two places of every handed relation, and changes nothing else:
+every node keeps its number, and the edges and relations keep their order. Your graph stays as it
+was, unless its colours can't be copied. Then it moves into the result, and mirroring that gives it
+back.
+
+`form.mirrored()` is the form of the mirror image, so it equals `form` exactly when the molecule is
+its own mirror image.
+- **Use the orderings that made the form.** A form doesn't remember them, so one from
+  `canonicalise_with` needs `mirrored_with`. Other orderings give a form that your catalogue may
+  not find, and no failure.
+- **It may renumber the nodes,** where keeping their numbers wouldn't give the canonical form. An
+  atom with two like neighbours has to get its own form back, for one. To carry your notes over, call
+  `form.graph.mirrored().canonicalise()`, whose `relabelling` gives each node's number in the
+  mirrored form.
+- **It searches again,** and can fail as `canonicalise` does. It may take more steps or fewer than the
+  form did. A form with no handed relation is returned as it is, with no search, and never fails.
 
 ## The work limit
 Hard graphs can take exponential time, so a search that needs more than `work_limit` steps fails
@@ -165,6 +192,14 @@ rely on the claims of Stet's own libraries. The laws about several calls are in 
   `graph.relabelled(relabelling) == form.graph`.
 - `relabelled` refuses exactly the lists that aren't permutations of the nodes, and its result doesn't
   depend on the order in which the edges and relations were added, or on how a relation was written.
+- A graph's mirror image differs from it by exactly the swap in each handed relation, and asking for
+  it never panics. Mirroring twice gives the graph back, and once does exactly if it has no handed
+  relation.
+- If the mirror image of one graph's form equals another graph's form, the second graph is isomorphic
+  to the first one's mirror image. So a lookup never finds the wrong molecule. That it finds the right
+  one is only tested.
+- A form's mirror image has its edges and relations sorted, and each relation is its least list. It
+  only fails for the work limit or for size. A form with no handed relation always gets itself back.
 - The orbits are exactly those of the returned generators, each named by its smallest node. So two
   nodes never share an orbit unless some symmetry carries one to the other.
 - An answer's `work` is never over the limit, and a search that runs out of steps never gives an
@@ -194,6 +229,8 @@ hundreds of large generators.
   directions, are compared with a backtracking model. Larger ones have groups of known sizes.
 - Both of those for graphs with relations. Small ones are compared with the model that tries every
   permutation, and ones of up to about 40 nodes with a graph that spells the relations out as edges.
+- A form's mirror image is the form of the mirrored graph, and mirroring it again gives the form back.
+  Both rest on isomorphic graphs getting equal forms.
 - A graph without relations has the answers and the work that it had before there were any.
 - No generator is the identity, and they're fewer than the nodes.
 - The limit bounds the time. test/work.py measures what the search really does for each step that it
