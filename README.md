@@ -178,43 +178,57 @@ There's no separate limit on memory. A search keeps every symmetry that it finds
 can use over a gigabyte before the default limit stops it.
 
 ## What's proved
-The proofs are for Int colours and their `<`. They say nothing about a call that panics, and they
-rely on the claims of Stet's own libraries. The laws about several calls are in proved.stet.
-- `add_node`, `add_edge` and `add_relation` add exactly what you ask for, and change nothing else. An
-  edge is refused exactly when an end is missing. A relation is refused exactly when a node is
-  missing, which names the first, or it's handed without four different nodes. Then the graph stays
-  as it was.
+The proofs show that a match is never a false one. That no match is missed is only tested: that
+isomorphic graphs get equal forms, that a lookup finds a mirror image that's there, and that no
+symmetry is left out. Nor is it proved that a graph gets an answer: even an easy one may run out of
+steps.
+
+The proofs are for Int colours and their `<`, and not for your own orderings. They say nothing about a
+call that panics, and they rely on the claims of Stet's own libraries. The laws about several calls
+are in proved.stet.
+
+Building a graph:
+- `add_node`, `add_edge` and `add_relation` add exactly what you ask for, and change nothing else.
+- An edge or a relation is refused exactly when one of its nodes is missing, or it's a handed relation
+  without four different nodes. The graph then stays as it was. A relation's `NoSuchNode` names the
+  first missing node.
+
+Forms and orbits:
 - The form is your graph, renumbered by the returned relabelling, with every colour, direction,
   parallel edge and relation, and nothing more. So two graphs with equal forms are isomorphic.
-- Two lists have the same least list exactly when they mean the same, and no list that means the same
-  is less. One swap in a handed relation always changes its meaning, and a second restores it.
-- A form's edges and relations are sorted, each relation is its least list, and
-  `graph.relabelled(relabelling) == form.graph`.
-- `relabelled` refuses exactly the lists that aren't permutations of the nodes, and its result doesn't
-  depend on the order in which the edges and relations were added, or on how a relation was written.
-- A graph's mirror image differs from it by exactly the swap in each handed relation, and asking for
-  it never panics. Mirroring twice gives the graph back, and once does exactly if it has no handed
-  relation.
-- If the mirror image of one graph's form equals another graph's form, the second graph is isomorphic
-  to the first one's mirror image. So a lookup never finds the wrong molecule. That it finds the right
-  one is only tested.
-- A form's mirror image has its edges and relations sorted, and each relation is its least list. It
-  only fails for the work limit or for size. A form with no handed relation always gets itself back.
-- The orbits are exactly those of the returned generators, each named by its smallest node. So two
-  nodes never share an orbit unless some symmetry carries one to the other.
-- An answer's `work` is never over the limit, and a search that runs out of steps never gives an
-  answer. The search starts with exactly the steps that you allow, and `canonicalise` only fails if
-  it ran out of them or the graph is too large. That `work` is the steps it took is only tested.
-- Three parts of the search count at least a step for each neighbour that they visit: refining,
-  cutting a graph into pieces, and writing out a leaf. That the rest is counted is only tested.
+- A form's edges and relations are sorted, and `graph.relabelled(relabelling) == form.graph`.
+- In a form, each relation is written as the least list that means the same. Two lists are written
+  alike exactly when they mean the same. One swap in a handed relation always changes its meaning, and
+  a second restores it.
+- `relabelled` refuses exactly the lists that don't have each node once. Its result doesn't depend on
+  the order in which the edges and relations were added, or on how a relation was written.
+- Two nodes share an orbit exactly when the returned generators can carry one to the other, so never
+  unless some symmetry does. Each orbit is named by its smallest node.
+
+Mirror images:
+- A graph's mirror image differs from it only by the swap in each handed relation, and asking for it
+  never panics. Mirroring a graph twice gives it back.
+- A graph is `==` to its mirror image exactly when it has no handed relation. So to ask whether a
+  molecule is its own mirror image, compare forms and not graphs.
+- Looking up a form's mirror image never finds the wrong molecule: any graph that has that form is
+  isomorphic to your graph's mirror image.
+- A form's mirror image is sorted and written as any form is. Asking for it only fails for the work
+  limit or for size, and a form with no handed relation always gets itself back.
+
+The work limit:
+- The search starts with exactly the steps that you allow, and never gives an answer if it runs out.
+  `canonicalise` only fails for that, or because the graph is too large.
+- An answer's `work` is never over the limit. That it's the steps that were taken is only tested.
+- Three of the search's main loops count a step for each neighbour that they visit. That the rest of
+  its work is counted, so that the limit bounds the time, is only tested.
 
 ## What's checked on every call
 The search itself isn't proved. These parts of its answer are checked, for every type of colour, and
 the call panics if one is wrong. Only a bug in this package could cause that. Nothing checks that the
 form is the canonical one, or that no generator is missing.
 - Each generator maps your graph onto itself, relations included, and moves only your nodes. For Int
-  colours, it's proved that no other gets past.
-- The search's order has each node once.
+  colours, it's proved that this check lets no wrong generator through.
+- The relabelling gives each node a number of its own.
 - Indexes and arithmetic that the compiler couldn't prove.
 
 The check on generators visits the edges and relations of each node that they move. Without relations,
