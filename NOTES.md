@@ -1,11 +1,7 @@
 # Notes
 
 ## Open questions about the spec
-- **May a form's mirror image renumber its nodes?** The ticket for mirror images says that every node
-  keeps its number, but for some forms that breaks rules 1 and 2. An atom with two like neighbours is
-  its own mirror image, so it has to get its own form back, and that takes swapping those two. The
-  rules win: a form's nodes are renumbered just when keeping their numbers wouldn't give the
-  canonical form. A graph's nodes, and so those of `form.graph`, always keep theirs.
+None.
 
 ## Rules that must always hold
 1. Two graphs get equal forms exactly when one renumbering carries the nodes, edges and relations of
@@ -39,6 +35,8 @@
   changed or reordered. Asking for it never fails, whatever the colours, and I can go on adding to it.
 - A form's mirror image is the form of its graph's mirror image. I give it the orderings that made
   the form, and it can fail as canonicalising does. Without a handed relation, it never fails.
+- A graph's mirror image keeps every node's number. A form's is canonical, and may be renumbered, even
+  in a molecule with no symmetry.
 - An ordering that ties two unequal colours is refused. Edges' and relations' colours are checked
   together, and a fault among them is one of edge colours.
 - An ordering is checked on every pair among up to 64 distinct colours, and that's enough. Beyond

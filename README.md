@@ -130,10 +130,9 @@ its own mirror image.
 - **Use the orderings that made the form.** A form doesn't remember them, so one from
   `canonicalise_with` needs `mirrored_with`. Other orderings give a form that your catalogue may
   not find, and no failure.
-- **It may renumber the nodes,** where keeping their numbers wouldn't give the canonical form. An
-  atom with two like neighbours has to get its own form back, for one. To carry your notes over, call
-  `form.graph.mirrored().canonicalise()`, whose `relabelling` gives each node's number in the
-  mirrored form.
+- **It may renumber the nodes,** since it's canonical. That happens even in a molecule with no
+  symmetry, such as butan-2-ol. To carry your notes over, call `form.graph.mirrored().canonicalise()`,
+  whose `relabelling` gives each node's number in the mirrored form.
 - **It searches again,** and can fail as `canonicalise` does. It may take more steps or fewer than the
   form did. A form with no handed relation is returned as it is, with no search, and never fails.
 

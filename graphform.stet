@@ -437,9 +437,9 @@ pub fn Graph.canonicalise_with<N: Owned + Copy + Equal, E: Owned + Copy + Equal>
   }
 }
 
-// Returns the form of the mirror image, for a form that `canonicalise` made. It searches again, and
-// may renumber the nodes, since swapping the places alone often leaves a numbering that isn't the
-// canonical one. An atom with two like neighbours, for one, has to get its own form back.
+// Returns the form of the mirror image, for a form that `canonicalise` made. It searches again.
+// Unlike a graph's mirror image, which keeps every node's number, it's canonical, and so may be
+// renumbered, even in a molecule with no symmetry, such as butan-2-ol.
 pub fn Form.mirrored<N: Owned + Copy + Ordered, E: Owned + Copy + Ordered>(
   self,
   work_limit: Size = default_work_limit,

@@ -3,7 +3,7 @@
 import graphform { Form, Graph }
 import random
 import ./families { inositol, star }
-import ./model { Sketch, SmallTied, handed, identity, ring, sketch_of }
+import ./model { Link, Sketch, SmallTied, handed, identity, ring, sketch_of }
 
 fn form_of(sketch: Sketch) -> Form<Int, Int> { sketch.graph().canonicalise().form }
 
@@ -73,6 +73,16 @@ test "an atom with two like neighbours gets its own form back" {
   form = form_of(atom([0, 1, 1, 2, 3], [1, 2, 3, 4]))
   expect form.mirrored() == form
   expect form.graph.mirrored().relabelled(identity(5)) != form.graph
+}
+
+test "butan-2-ol has no symmetry, and its form's mirror image is renumbered all the same" {
+  links: List<Link> = [(0, 1, 0), (1, 2, 0), (2, 3, 0), (1, 4, 0), (1, 5, 0)]
+  sketch = Sketch { colours: [0, 0, 0, 0, 2, 1], links, ties: [(handed, [0, 2, 4, 5], 0)] }
+  form = form_of(sketch)
+  expect sketch.graph().canonicalise().generators.is_empty()
+  expect form.mirrored() == form_of(sketch.mirrored())
+  expect form.mirrored().graph.edges != form.graph.edges
+  expect form.graph.mirrored().edges == form.graph.edges
 }
 
 test "seven inositols are their own mirror images, and the other two are each other's" {
