@@ -134,6 +134,43 @@ pub fn only_a_mirror_image_is_found(a: Graph<Int, Int>, b: Graph<Int, Int>) -> P
   proof_only(sought != of_b.form or are_isomorphic(a.mirrored(), b))
 }
 
+// Any total order of some numbers: by their keys, and then by `<`.
+pub data Ordering { keys: Map<Int, Int> }
+
+fn Ordering.before(self, a: Int, b: Int) -> Bool {
+  (@keys.get(a) else 0, a) < (@keys.get(b) else 0, b)
+}
+
+// Whatever orderings it's given, mirroring a form never goes ahead with two of the form's colours
+// in another order than the one that made it.
+pub fn a_mirror_image_keeps_its_orderings(
+  graph: Graph<Int, Int>,
+  made: (Ordering, Ordering),
+  given: (Ordering, Ordering),
+  work_limit: Size,
+) -> ProofOnly<Bool> {
+  claim if succeeds { result }
+
+  form = graph.canonicalise_with(
+    (a, b) => made.0.before(a, b),
+    (a, b) => made.1.before(a, b),
+    work_limit,
+  ).form
+  _ = form.mirrored_with((a, b) => given.0.before(a, b), (a, b) => given.1.before(a, b), work_limit)
+  spec others = form.graph.edges.map(edge => edge.colour)
+    + form.graph.relations.map(relation => relation.colour)
+  proof_only(
+    has_no_hand(form.graph)
+      or (agree(made.0, given.0, form.graph.colours) and agree(made.1, given.1, others))
+  )
+}
+
+spec fn agree(one: Ordering, other: Ordering, colours: [Int]) -> Bool {
+  every a in colours {
+    every b in colours { one.before(a, b) == other.before(a, b) }
+  }
+}
+
 // A form's mirror image is written as any form is.
 pub fn a_mirrored_form_is_sorted(graph: Graph<Int, Int>) -> ProofOnly<Bool> {
   claim if succeeds { result }

@@ -1,8 +1,9 @@
 // Mirroring a form with orderings that may not be those that made it.
 
-import graphform
+import graphform { Form }
+import random { Rng }
 import ./families { star }
-import ./model { Sketch, handed, sketch_of }
+import ./model { Sketch, handed, identity, set, sketch_of }
 
 fn rising(a: Int, b: Int) -> Bool { a < b }
 
@@ -29,4 +30,71 @@ test "a form isn't mirrored with its edge colours in another order" {
 
   mirror = form.mirrored_with(rising, falling)
   expect mirror != form and mirror == graph.mirrored().canonicalise_with(rising, falling).form
+}
+
+const colour_count = 4
+
+// Each colour's place among the nodes' colours, and among those of the edges and relations.
+type Orderings { nodes: List<Int>, edges: List<Int> }
+
+fn Orderings.form_of(self, sketch: Sketch) -> Form<Int, Int> {
+  sketch.graph()
+    .canonicalise_with((a, b) => @nodes[a] < @nodes[b], (a, b) => @edges[a] < @edges[b]).form
+}
+
+fn Orderings.mirror(self, form: Form<Int, Int>, limit: Size = 1_000_000) -> Form<Int, Int> {
+  form.mirrored_with((a, b) => @nodes[a] < @nodes[b], (a, b) => @edges[a] < @edges[b], limit)
+}
+
+fn Orderings.lined_up(self, sketch: Sketch) -> (List<Int>, List<Int>) {
+  others = sketch.links.map(link => link.2) + sketch.ties.map(tie => tie.2)
+  (sketch.colours.sorted_by(colour => @nodes[colour]), others.sorted_by(colour => @edges[colour]))
+}
+
+fn Orderings.disturbed(self, swaps: Size, edit rng: Rng) -> Orderings {
+  var result = copy self
+  for _ in 0..swaps {
+    edit places = if rng.below(2) == 0 { result.nodes } else { result.edges }
+    places.swap(rng.below(colour_count), rng.below(colour_count))
+  }
+
+  result
+}
+
+fn random_handed(edit rng: Rng) -> Sketch {
+  var nodes = identity(5), shades = 1 + rng.below(colour_count)
+  var sketch = Sketch { colours: nodes.map(_ => Int(rng.below(shades))), links: [] }
+  for i in 0..1 + rng.below(3) {
+    rng.shuffle(edit nodes)
+    sketch.ties.push((if i == 1 { set } else { handed }, nodes[..4], rng.below(colour_count)))
+    if rng.below(2) == 0 {
+      sketch.links.push((nodes[3], nodes[4], rng.below(colour_count)))
+    }
+  }
+
+  sketch
+}
+
+test "orderings that agree on a form's colours give its mirror image, and any others fail" (
+  seed: u32,
+) {
+  var rng = random.new(seed)
+  sketch = random_handed(edit rng)
+  made = Orderings { nodes: identity(colour_count), edges: identity(colour_count) }.disturbed(
+    12,
+    edit rng,
+  )
+  given = made.disturbed(rng.below(3), edit rng)
+  form = made.form_of(sketch)
+  if given.lined_up(sketch) == made.lined_up(sketch) {
+    expect given.form_of(sketch.shuffled(edit rng)) == form
+    expect given.mirror(form) == made.form_of(sketch.mirrored().shuffled(edit rng))
+    expect made.mirror(given.mirror(form)) == form
+  } else {
+    expect given.mirror(form) fails _
+    expect given.mirror(made.mirror(form)) fails _
+  }
+
+  handless = made.form_of(Sketch { ..sketch, ties: sketch.ties.filter(tie => tie.0 != handed) })
+  expect given.mirror(handless, limit: 0) == handless
 }
