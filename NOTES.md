@@ -18,6 +18,8 @@ None.
    the relabelling, generators and orbits have just my nodes.
 8. Mirroring a graph or a form twice gives back exactly what I started with.
 9. A graph or a form with no handed relation is equal to its mirror image.
+10. Mirroring a form gives the mirrored graph's form under the orderings that made it, or fails. It
+    never gives another form.
 
 ## Other rules
 - Loops and parallel edges count, so two single bonds differ from one. So does a relation that's
@@ -33,8 +35,8 @@ None.
   writes each as the least list that means the same, and sorts them by kind, list and colour.
 - A graph's mirror image has the first two places of every handed relation swapped, and nothing else
   changed or reordered. Asking for it never fails, whatever the colours, and I can go on adding to it.
-- A form's mirror image is the form of its graph's mirror image. I give it the orderings that made
-  the form, and it can fail as canonicalising does. Without a handed relation, it never fails.
+- A form with a handed relation remembers the order of its colours. So it never equals one whose
+  orderings disagreed on them, even if their graphs are equal. Any other form is just its graph.
 - A graph's mirror image keeps every node's number. A form's is canonical, and may be renumbered, even
   in a molecule with no symmetry.
 - An ordering that ties two unequal colours is refused. Edges' and relations' colours are checked

@@ -127,9 +127,10 @@ back.
 
 `form.mirrored()` is the form of the mirror image, so it equals `form` exactly when the molecule is
 its own mirror image.
-- **Use the orderings that made the form.** A form doesn't remember them, so one from
-  `canonicalise_with` needs `mirrored_with`. Other orderings give a form that your catalogue may
-  not find, and no failure.
+- **Use the orderings that made the form,** so one from `canonicalise_with` needs `mirrored_with`.
+  Orderings that put any two of the form's node colours in another order, or any two of its edges'
+  and relations' colours, fail with `:different_orderings`, whatever the work limit. One that isn't
+  total is refused first. Orderings that agree on the form's colours count as the same.
 - **It may renumber the nodes,** since it's canonical. That happens even in a molecule with no
   symmetry, such as butan-2-ol. To carry your notes over, call `form.graph.mirrored().canonicalise()`,
   whose `relabelling` gives each node's number in the mirrored form.
@@ -182,7 +183,7 @@ isomorphic graphs get equal forms, that a lookup finds a mirror image that's the
 symmetry is left out. Nor is it proved that a graph gets an answer: even an easy one may run out of
 steps.
 
-The proofs are for Int colours and their `<`, and not for your own orderings. They say nothing about a
+The proofs are for Int colours, and for their `<` unless they say otherwise. They say nothing about a
 call that panics, and they rely on the claims of Stet's own libraries. The laws about several calls
 are in proved.stet.
 
@@ -211,8 +212,10 @@ Mirror images:
   molecule is its own mirror image, compare forms and not graphs.
 - Looking up a form's mirror image never finds the wrong molecule: any graph that has that form is
   isomorphic to your graph's mirror image.
-- A form's mirror image is sorted and written as any form is. Asking for it only fails for the work
-  limit or for size, and a form with no handed relation always gets itself back.
+- A form's mirror image is sorted and written as any form is. For a form from `canonicalise`, it only
+  fails for the work limit or for size. A form with no handed relation always gets itself back.
+- A form with a handed relation is never mirrored with two of its colours in another order than the
+  one that made it. This holds for every total order of Int colours.
 
 The work limit:
 - The search starts with exactly the steps that you allow, and never gives an answer if it runs out.

@@ -4,7 +4,7 @@ pub module
 
 import ./engine/budget { Budget }
 import ./engine/checker
-import ./engine/colours { ranks }
+import ./engine/colours { are_ranks, only_one_ranking, ranks }
 import ./engine/ends { Ends }
 import ./engine/helpers
 import ./engine/network { RankedEdge }
@@ -15,9 +15,9 @@ import ./engine/solver
 import ./engine/spelling
 import ./engine/symmetry { are_orbits }
 import ./isomorphism {
-  are_in_order, are_isomorphic, are_least, are_symmetries, has_no_hand, is_in_order, is_isomorphism,
-  is_mirror_image, is_numbering, links, meanings, moved_links, moved_meanings, orders_colours,
-  orders_relation_colours,
+  are_in_order, are_isomorphic, are_least, are_symmetries, are_total, edges_and_relations,
+  has_no_hand, is_in_order, is_isomorphism, is_mirror_image, is_numbering, links, meanings,
+  moved_links, moved_meanings, orders_colours, orders_relation_colours,
 }
 import ./meaning { fits, least_fits, least_list, renumbered }
 import ./mirror { no_hand_is_its_own_mirror }
@@ -306,11 +306,17 @@ fn inverse(numbers: [Int]) -> List<Int>? {
 
 // A graph in its canonical numbering. Only canonicalising makes one. It can be compared, ordered
 // and used as a key whenever its colours can.
-pub type Form<N: Owned, E: Owned> { pub readonly graph: Graph<N, E> }
+pub type Form<N: Owned, E: Owned> {
+  pub readonly graph: Graph<N, E>,
+  // What the orderings that made it say of its colours. Only mirroring needs that, so it's empty
+  // if there's no handed relation.
+  colour_ranks: ColourRanks,
+}
 
 Graph is Ordered
 Edge is Ordered
 Relation is Ordered
+ColourRanks is Ordered
 Form is Ordered
 
 pub type Symmetry = symmetry.Symmetry
@@ -335,6 +341,7 @@ pub type Problem =
   | unordered_node_colours
   | unordered_edge_colours
   | too_large
+  | different_orderings
 
 Problem is Shown {
   fn text(self) -> Text {
@@ -343,6 +350,7 @@ Problem is Shown {
       :unordered_node_colours => "the node colours aren't in a total order"
       :unordered_edge_colours => "the edge colours aren't in a total order"
       :too_large => "a graph can have at most {network.max_size} nodes, and as many edges"
+      :different_orderings => "the orderings differ from those that made the form"
     }
   }
 }
@@ -363,6 +371,7 @@ pub fn Graph.canonicalise<N: Owned + Copy + Ordered, E: Owned + Copy + Ordered>(
   claim if succeeds { are_symmetries(result.generators, self) }
   claim if succeeds { are_orbits(result.orbits, result.generators, @colours.size) }
   claim if succeeds { result.work <= work_limit }
+  claim if succeeds { result.form.suits((a, b) => a < b, (a, b) => a < b) }
 
   @canonicalise_with((a, b) => a < b, (a, b) => a < b, work_limit)
 }
@@ -389,6 +398,9 @@ pub fn Graph.canonicalise_with<N: Owned + Copy + Equal, E: Owned + Copy + Equal>
   claim if succeeds { are_symmetries(result.generators, self) }
   claim if succeeds { are_orbits(result.orbits, result.generators, @colours.size) }
   claim if succeeds { result.work <= work_limit }
+  claim if succeeds and are_total(result.form.graph, node_before, edge_before) {
+    result.form.suits(node_before, edge_before)
+  }
 
   // All the work comes out of one budget, and running out of it is never hidden or made up.
   claim Budget.new.calls.size <= 1
@@ -428,8 +440,14 @@ pub fn Graph.canonicalise_with<N: Owned + Copy + Equal, E: Owned + Copy + Equal>
   relabelling = inverse(solution.order.map(node => Int(node))) else panic("an order lost a node")
   graph = @relabelled_with(relabelling, edge_before) catch _ { panic("an order lost a node") }
   orbits = symmetry.orbits_of(solution.generators, @colours.size)
+  colour_ranks = if graph.has_hand() {
+    graph.colour_ranks(node_before, edge_before)
+  } else {
+    ColourRanks {}
+  }
+
   Canonical {
-    form: Form { graph },
+    form: Form { graph, colour_ranks },
     relabelling,
     generators: solution.generators,
     orbits,
@@ -447,11 +465,13 @@ pub fn Form.mirrored<N: Owned + Copy + Ordered, E: Owned + Copy + Ordered>(
   claim if has_no_hand(@graph) { succeeds and identical(result, self) }
   claim if succeeds { are_isomorphic(@graph.mirrored(), result.graph) }
   claim if fails :work_limit_exceeded(limit) { limit == work_limit and Budget.spend failed _ }
+  claim if fails :different_orderings { not @suits((a, b) => a < b, (a, b) => a < b) }
 
   @mirrored_with((a, b) => a < b, (a, b) => a < b, work_limit)
 }
 
-// Like `mirrored`, for a form that `canonicalise_with` made. Give it the same orderings.
+// Like `mirrored`, for a form that `canonicalise_with` made. Give it the same orderings. If the
+// form has a handed relation, any that put two of its colours in another order are refused.
 pub fn Form.mirrored_with<N: Owned + Copy + Equal, E: Owned + Copy + Equal>(
   self,
   node_before: fn(N, N) -> Bool,
@@ -463,9 +483,57 @@ pub fn Form.mirrored_with<N: Owned + Copy + Equal, E: Owned + Copy + Equal>(
   claim before Budget.new(limit) { limit == work_limit }
   claim if fails :work_limit_exceeded(limit) { limit == work_limit and Budget.spend failed _ }
 
+  spec is_ordered = are_total(@graph, node_before, edge_before)
+  claim if succeeds and is_ordered { @suits(node_before, edge_before) }
+  claim if fails :different_orderings { not (is_ordered and @suits(node_before, edge_before)) }
+
   proof if has_no_hand(@graph) { no_hand_is_its_own_mirror(@graph, @graph.mirrored()) }
-  if not @graph.relations.any(relation => relation.kind() is :handed) { return self }
+  if not @graph.has_hand() { return self }
+  given = @graph.colour_ranks(node_before, edge_before)
+  proof only_one_ranking(given.nodes, @colour_ranks.nodes)
+  proof only_one_ranking(given.edges, @colour_ranks.edges)
+  if given != @colour_ranks { fail :different_orderings }
   @graph.mirrored().canonicalise_with(node_before, edge_before, work_limit).form
+}
+
+// Whether these orderings agree with all that the form remembers of its own.
+spec fn Form.suits<N: Owned + Copy, E: Owned + Copy>(
+  self,
+  node_before: fn(N, N) -> Bool,
+  edge_before: fn(E, E) -> Bool,
+) -> Bool {
+  has_no_hand(@graph)
+    or (are_ranks(@colour_ranks.nodes, @graph.colours, node_before)
+      and are_ranks(
+        @colour_ranks.edges,
+        edges_and_relations(@graph),
+        (a, b) => edge_before(a.colour, b.colour),
+      ))
+}
+
+fn Graph.has_hand(self) -> Bool { @relations.any(relation => relation.kind() is :handed) }
+
+// The rank of each node's colour, and of each edge's and then each relation's. Two orderings give a
+// graph the same ranks exactly when they agree on its colours.
+type ColourRanks { nodes: List<u32> = [], edges: List<u32> = [] }
+
+fn Graph.colour_ranks<N: Owned + Copy + Equal, E: Owned + Copy + Equal>(
+  self,
+  node_before: fn(N, N) -> Bool,
+  edge_before: fn(E, E) -> Bool,
+) -> ColourRanks fails Problem {
+  claim if succeeds and are_total(self, node_before, edge_before) {
+    are_ranks(result.nodes, @colours, node_before)
+      and are_ranks(
+        result.edges,
+        edges_and_relations(self),
+        (a, b) => edge_before(a.colour, b.colour),
+      )
+  }
+
+  nodes = ranks(@colours, (a, b) => a == b, node_before) else fail :unordered_node_colours
+  edges = @edge_ranks(edge_before) else fail :unordered_edge_colours
+  ColourRanks { nodes, edges }
 }
 
 // A graph whose colours have been replaced by their ranks.
@@ -481,8 +549,7 @@ fn Graph.ranked<N: Owned + Copy + Equal, E: Owned + Copy + Equal>(
   claim if succeeds { are_tidy(result.relations, @colours.size) }
 
   if @is_too_large() { fail :too_large }
-  node_ranks = ranks(@colours, (a, b) => a == b, node_before) else fail :unordered_node_colours
-  edge_ranks = @edge_ranks(edge_before) else fail :unordered_edge_colours
+  ColourRanks { nodes: node_ranks, edges: edge_ranks } = @colour_ranks(node_before, edge_before)
   edges = List.filled_by(@edges.size, i => RankedEdge {
     from: u32(@edges[i].from),
     to: u32(@edges[i].to),

@@ -50,6 +50,7 @@ test "each failure says what was wrong" {
   expect "{Problem.unordered_node_colours}" == "the node colours aren't in a total order"
   expect "{Problem.unordered_edge_colours}" == "the edge colours aren't in a total order"
   expect "{Problem.too_large}" == "a graph can have at most 1073741824 nodes, and as many edges"
+  expect "{Problem.different_orderings}" == "the orderings differ from those that made the form"
 }
 
 fn lone_nodes(size: Size) -> Graph<(), Int> {

@@ -5,7 +5,7 @@ import ./graphform { Edge, Form, Graph, Relation, Symmetry }
 import ./isomorphism {
   are_in_order, are_isomorphic, are_least, has_no_hand, meanings, moved_meanings, undoing,
   are_symmetries, is_in_order, is_isomorphism, is_numbering, link, links, moved, moved_links,
-  origin, origin_undoes,
+  origin, origin_undoes, edges_and_relations,
 }
 import ./meaning {
   Meaning, carried, meaning, means_the_same, renumbered, renumbering_keeps_meaning,
@@ -49,7 +49,7 @@ pub fn only_limits_refuse_a_graph(graph: Graph<Int, Int>, work_limit: Size) -> B
     return match problem {
       :work_limit_exceeded(limit) => limit == work_limit
       :too_large => is_too_large(graph)
-      :unordered_node_colours | :unordered_edge_colours => false
+      :unordered_node_colours | :unordered_edge_colours | :different_orderings => false
     }
   }
 
@@ -157,8 +157,7 @@ pub fn a_mirror_image_keeps_its_orderings(
     work_limit,
   ).form
   _ = form.mirrored_with((a, b) => given.0.before(a, b), (a, b) => given.1.before(a, b), work_limit)
-  spec others = form.graph.edges.map(edge => edge.colour)
-    + form.graph.relations.map(relation => relation.colour)
+  spec others = edges_and_relations(form.graph).map(edge => edge.colour)
   proof_only(
     has_no_hand(form.graph)
       or (agree(made.0, given.0, form.graph.colours) and agree(made.1, given.1, others))
@@ -183,14 +182,31 @@ pub fn a_mirrored_form_is_sorted(graph: Graph<Int, Int>) -> ProofOnly<Bool> {
   )
 }
 
-// With Int colours, mirroring a form only ever fails for the work limit or the graph's size.
-pub fn only_limits_refuse_a_mirror_image(form: Form<Int, Int>, work_limit: Size) -> Bool {
+// With Int colours, mirroring a form only ever fails for the work limit or the graph's size, or
+// because other orderings made it.
+pub fn only_limits_and_orderings_refuse_a_mirror_image(
+  form: Form<Int, Int>,
+  work_limit: Size,
+) -> Bool {
   claim result
 
   _ = form.mirrored(work_limit) catch problem {
-    return problem is :work_limit_exceeded(_) | :too_large
+    return problem is :work_limit_exceeded(_) | :too_large | :different_orderings
   }
 
+  true
+}
+
+// A form that `canonicalise` made is never refused by `mirrored` for its orderings.
+pub fn the_usual_orderings_are_accepted(
+  graph: Graph<Int, Int>,
+  first_limit: Size,
+  work_limit: Size,
+) -> Bool {
+  claim if succeeds { result }
+
+  form = graph.canonicalise(first_limit).form
+  _ = form.mirrored(work_limit) catch problem { return problem is not :different_orderings }
   true
 }
 

@@ -8,6 +8,7 @@ const max_fully_checked = 64
 // none if it finds that `before` isn't a total order, or an item isn't the same as itself, as a NaN
 // isn't. The ranks would then depend on the order of the list.
 pub fn ranks<T>(items: [T], same: fn(T, T) -> Bool, before: fn(T, T) -> Bool) -> List<u32>? {
+  spec is_ordered = is_total(items, same, before)
   claim if result is some(found) {
     found.size == items.size and every rank in found { rank < items.size }
   }
@@ -18,16 +19,14 @@ pub fn ranks<T>(items: [T], same: fn(T, T) -> Bool, before: fn(T, T) -> Bool) ->
     }
   }
 
+  claim if result is some(found) and is_ordered { are_ranks(found, items, before) }
+
   // An ordering is only refused if it's at fault.
-  claim if is_strict_weak_order(items, before)
-      and (every a in items {
-        every b in items { same(a, b) == (not before(a, b) and not before(b, a)) }
-      }) {
-    result is not none
-  }
+  claim if is_ordered { result is not none }
 
   var result = List.filled(items.size, u32(0)), rank: u32 = 0
   var lower = List<Int>()  // The place of an item of each lower rank that's still to be compared.
+  spec var firsts = range_list(0, 1)  // The first place of each rank.
   sorted = items.sorted_indexes(before)
   for place, index in sorted {
     invariant result.size == items.size and rank <= max(place - 1, 0)
@@ -37,6 +36,19 @@ pub fn ranks<T>(items: [T], same: fn(T, T) -> Bool, before: fn(T, T) -> Bool) ->
     invariant every i in 0..place {
       every j in 0..place {
         result[sorted[i]] != result[sorted[j]] or same(items[sorted[i]], items[sorted[j]])
+      }
+    }
+
+    invariant firsts.size == rank + 1
+    invariant every r, first in firsts {
+      place == 0 or (0 <= first < place and result[sorted[first]] == r)
+    }
+
+    invariant firsts[0] == 0
+    invariant not is_ordered or every j in 0..place {
+      every i in 0..j {
+        result[sorted[i]] <= result[sorted[j]]
+          and (result[sorted[i]] < result[sorted[j]]) == before(items[sorted[i]], items[sorted[j]])
       }
     }
 
@@ -51,10 +63,61 @@ pub fn ranks<T>(items: [T], same: fn(T, T) -> Bool, before: fn(T, T) -> Bool) ->
       }
 
       rank += 1
+      spec firsts = firsts + [place]
     }
 
     result[index] = rank
   }
 
+  prove every number in result {
+    number == 0 or result[sorted[firsts[number - 1]]] + 1 == number
+  }
+
+  prove has_no_gap(result)
   result
+}
+
+// Whether `before` lines the items up, and ties only those that are the same.
+pub spec fn is_total<T>(items: [T], same: fn(T, T) -> Bool, before: fn(T, T) -> Bool) -> Bool {
+  is_strict_weak_order(items, before) and every a in items {
+    every b in items { same(a, b) == (not before(a, b) and not before(b, a)) }
+  }
+}
+
+// Whether the numbers compare just as their items do, and none is skipped.
+pub spec fn are_ranks<T>(numbers: [u32], items: [T], before: fn(T, T) -> Bool) -> Bool {
+  numbers.size == items.size and has_no_gap(numbers) and every i in 0..items.size {
+    every j in 0..items.size { (numbers[i] < numbers[j]) == before(items[i], items[j]) }
+  }
+}
+
+pub spec fn has_no_gap(numbers: [u32]) -> Bool {
+  every number in numbers {
+    number == 0 or any lower in numbers { lower + 1 == number }
+  }
+}
+
+pub spec fn rank_alike(a: [u32], b: [u32]) -> Bool {
+  a.size == b.size and has_no_gap(a) and has_no_gap(b) and every i in 0..a.size {
+    every j in 0..a.size { (a[i] < a[j]) == (b[i] < b[j]) }
+  }
+}
+
+pub proof fn only_one_ranking(a: [u32], b: [u32]) {
+  claim if rank_alike(a, b) { a == b }
+
+  if rank_alike(a, b) {
+    prove every i in 0..a.size { a[i] == b[i] } by {
+      is_no_higher(a, b, i)
+      is_no_higher(b, a, i)
+    }
+  }
+}
+
+proof fn is_no_higher(a: [u32], b: [u32], i: Int) {
+  require rank_alike(a, b), 0 <= i < a.size
+  decreases a[i]
+  claim a[i] <= b[i]
+
+  if a.find_where(lower => lower + 1 == a[i]) is some(j) { is_no_higher(a, b, j) }
 }

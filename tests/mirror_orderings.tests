@@ -15,8 +15,12 @@ fn atom() -> Sketch {
 
 test "a form isn't mirrored with its node colours in another order" {
   form = atom().graph().canonicalise_with(falling, rising).form
-  expect form.mirrored() fails _
-  expect atom().graph().canonicalise().form.mirrored_with(falling, rising) fails _
+  expect form.mirrored() fails :different_orderings
+  expect form.mirrored(work_limit: 0) fails :different_orderings
+  expect atom()
+    .graph()
+    .canonicalise().form
+    .mirrored_with(falling, rising) fails :different_orderings
 
   mirror = sketch_of(form.mirrored_with(falling, rising).graph)
   expect mirror.colours == [4, 3, 2, 1, 0] and mirror.ties == [(handed, [0, 1, 3, 2], 0)]
@@ -26,10 +30,32 @@ test "a form isn't mirrored with its edge colours in another order" {
   links = List.filled_by(4, i => (0, i + 1, i + 1))
   graph = Sketch { ..atom(), colours: [0, 0, 0, 0, 0], links }.graph()
   form = graph.canonicalise_with(rising, falling).form
-  expect form.mirrored() fails _
+  expect form.mirrored() fails :different_orderings
 
   mirror = form.mirrored_with(rising, falling)
   expect mirror != form and mirror == graph.mirrored().canonicalise_with(rising, falling).form
+}
+
+test "a form without a handed relation gets itself back under any orderings" {
+  graph = Sketch { ..atom(), ties: [] }.graph()
+  (usual, form) = (graph.canonicalise().form, graph.canonicalise_with(falling, rising).form)
+  expect form.mirrored() == form and form.mirrored(work_limit: 0) == form
+  expect form.mirrored_with(falling, rising) == form
+    and usual.mirrored_with(falling, rising) == usual
+  expect form.mirrored_with((_, _) => false, rising) == form
+}
+
+test "orderings that agree on a graph's colours count as the same" {
+  form = atom().graph().canonicalise_with((a, b) => a * a < b * b, falling).form
+  expect form == atom().graph().canonicalise().form
+  expect sketch_of(form.mirrored().graph) == Sketch { ..atom(), ties: [(handed, [1, 2, 4, 3], 0)] }
+}
+
+test "an ordering that isn't total is refused before one that differs" {
+  form = Sketch { ..atom(), links: [(0, 1, 1)] }.graph().canonicalise().form
+  expect form.mirrored_with(falling, (_, _) => false) fails :unordered_edge_colours
+  expect form.mirrored_with((_, _) => false, falling) fails :unordered_node_colours
+  expect form.mirrored_with(rising, falling) fails :different_orderings
 }
 
 const colour_count = 4
@@ -91,8 +117,9 @@ test "orderings that agree on a form's colours give its mirror image, and any ot
     expect given.mirror(form) == made.form_of(sketch.mirrored().shuffled(edit rng))
     expect made.mirror(given.mirror(form)) == form
   } else {
-    expect given.mirror(form) fails _
-    expect given.mirror(made.mirror(form)) fails _
+    expect given.mirror(form) fails :different_orderings
+    expect given.mirror(form, limit: 0) fails :different_orderings
+    expect given.mirror(made.mirror(form)) fails :different_orderings
   }
 
   handless = made.form_of(Sketch { ..sketch, ties: sketch.ties.filter(tie => tie.0 != handed) })
