@@ -36,6 +36,16 @@ pub fn survey_in_primes(sketch: Sketch, numberings: Size) -> (Form<Int, Int>, Li
   answers.keys()[0]
 }
 
+// Checks that the graph gets one form within the limit, as it's built and after renumbering.
+// Returns that form, and the number of orbits.
+pub fn answered(sketch: Sketch, work_limit: Size) -> (Form<Int, Int>, Size) {
+  var rng = random.new(sketch.colours.size)
+  found = sketch.graph().canonicalise(work_limit)
+  other = sketch.shuffled(edit rng).graph().canonicalise(work_limit)
+  expect other.form == found.form and Set.of(other.orbits).size == Set.of(found.orbits).size
+  (found.form, Set.of(found.orbits).size)
+}
+
 fn smallest_reachable(generators: [List<Int>], size: Size) -> List<Int> {
   var smallest = identity(size)
   loop {

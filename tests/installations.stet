@@ -1,0 +1,44 @@
+// Computers and the links between them. These graphs have many symmetries, but none is hard.
+
+import ./families { cycle, union }
+import ./model { Sketch }
+
+fn add_node(edit sketch: Sketch, colour: Int) -> Int {
+  sketch.colours.push(colour)
+  sketch.colours.size - 1
+}
+
+// Adds a node, and an edge to it from its owner.
+fn add_owned(edit sketch: Sketch, owner: Int, colour: Int) -> Int {
+  node = add_node(edit sketch, colour)
+  sketch.links.push((owner, node, 0))
+  node
+}
+
+// Has a rack for each crew of busy workers, which also has idle ones, and a link to each switch.
+// Busy workers, idle workers, links, racks and switches have the colours 0 to 4.
+pub fn racks(crews: [Sketch], idle: Size, switches: Size = 2) -> Sketch {
+  var state = Sketch { is_directed: true, colours: List.filled(switches, 4), links: [] }
+  for crew in crews {
+    rack = add_node(edit state, 3)
+    for switch in 0..switches {
+      link = add_owned(edit state, rack, 2)
+      state.links.push((link, switch, 0))
+    }
+
+    for _ in 0..idle { _ = add_owned(edit state, rack, 1) }
+    busy = crew.colours.map(_ => add_owned(edit state, rack, 0))
+    for (from, to, colour) in crew.links { state.links.push((busy[from], busy[to], colour)) }
+  }
+
+  state
+}
+
+// One cycle of six and two cycles of three in turn, which refinement can't tell apart.
+pub fn alternate_crews(count: Size) -> List<Sketch> {
+  List.filled_by(count, i => if i % 2 == 0 { cycle(6) } else { union([cycle(3), cycle(3)]) })
+}
+
+pub fn recoloured(sketch: Sketch, colours: [Int]) -> Sketch {
+  Sketch { ..sketch, colours: sketch.colours.map(colour => colours[colour]) }
+}
