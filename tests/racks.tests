@@ -1,8 +1,9 @@
 // A model checker's states, whose racks look alike but aren't.
 
-import ./families { union }
+import random { Rng }
+import ./families { cycle, random_cubic, union }
 import ./installations { alternate_crews, racks, recoloured }
-import ./model { Sketch, handed }
+import ./model { Sketch, handed, identity }
 import ./survey { answered, survey }
 
 const small_limit = 1_000_000
@@ -28,4 +29,29 @@ test "racks beside a handed relation are answered, and so is their mirror image"
   (form, _) = answered(sketch, small_limit)
   mirror = form.mirrored(small_limit)
   expect mirror != form and mirror.mirrored(small_limit) == form
+}
+
+// All the crews of one state look alike. Directed ones are cycles, and the others are connected.
+fn random_crew(is_directed: Bool, edit rng: Rng) -> Sketch {
+  if not is_directed { return random_cubic(8, edit rng) }
+  lengths: List<List<Size>> = [[9], [3, 6], [4, 5], [3, 3, 3]]
+  Sketch { ..union(lengths[rng.below(4)].map(length => cycle(length))), is_directed }
+}
+
+test "look-alike racks never multiply the work, whatever else they have" (
+  seed: u32,
+  is_directed: Bool,
+) {
+  set_time_limit(120s)
+  var rng = random.new(seed), colours = identity(5)
+  rng.shuffle(edit colours)
+  crews = List.filled_by(2 + rng.below(19), _ => random_crew(is_directed, edit rng))
+  (idle, switches) = (rng.below(25), 2 + rng.below(if rng.below(2) == 0 { 3 } else { 25 }))
+  state = Sketch { ..recoloured(racks(crews, idle, switches), colours), is_directed }
+
+  // Each kind of crew has its own orbits, and so have its racks, links and idle workers.
+  kinds = Set.of(crews.map(crew => crew.graph().canonicalise().form)).keys()
+  orbits = 1 + kinds.sum(kind => Set.of(kind.graph.canonicalise().orbits).size + 2 + Int(idle > 0))
+  limit = 50 * (crews.size + switches) * (state.colours.size + state.links.size)
+  expect answered(state, limit).1 == orbits
 }
