@@ -39,6 +39,17 @@ pub fn alternate_crews(count: Size) -> List<Sketch> {
   List.filled_by(count, i => if i % 2 == 0 { cycle(6) } else { union([cycle(3), cycle(3)]) })
 }
 
+// Each client has a request to each server, which is a relation of this kind. The clients come
+// first and have the colour 0, and the servers have 1.
+pub fn requests(clients: Size, servers: Size, kind: Int) -> Sketch {
+  var state = Sketch { colours: List.filled(clients, 0) + List.filled(servers, 1), links: [] }
+  for client in 0..clients {
+    for server in clients..clients + servers { state.ties.push((kind, [client, server], 0)) }
+  }
+
+  state
+}
+
 pub fn recoloured(sketch: Sketch, colours: [Int]) -> Sketch {
   Sketch { ..sketch, colours: sketch.colours.map(colour => colours[colour]) }
 }
