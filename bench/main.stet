@@ -11,8 +11,9 @@ import ../tests/families {
 import ../tests/model { Sketch, identity }
 
 pub data AnswersDiffer { name: Text }
+pub data WrongOrbits { name: Text }
 
-pub fn measure(name: Str, make: fn(edit Rng) -> Sketch) {
+pub fn measure(name: Str, make: fn(edit Rng) -> Sketch, orbits: Size? = none) {
   if not Env.args().all(word => name.contains(word)) { return }
 
   var rng = random.new(1)
@@ -25,6 +26,7 @@ pub fn measure(name: Str, make: fn(edit Rng) -> Sketch) {
     "{name.pad_end(22)} {sketch.colours.size} nodes, {sketch.links.size} edges: {time.ms()} ms, {found.work} steps, {found.generators.size} generators"
   )
 
+  if orbits is some(count) and Set.of(found.orbits).size != count { fail WrongOrbits { name } }
   other = sketch.graph().canonicalise()
   if other.form != found.form or Set.of(other.orbits).size != Set.of(found.orbits).size {
     fail AnswersDiffer { name }

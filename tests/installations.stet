@@ -50,6 +50,35 @@ pub fn requests(clients: Size, servers: Size, kind: Int) -> Sketch {
   state
 }
 
+// Each pod has an upper switch for each group of cores. The other numbers are for each group, each
+// pod and each lower switch.
+pub data FatTree { groups: Size, pods: Size, cores: Size, lowers: Size, hosts: Size }
+
+// Cores, upper switches, lower switches and hosts have the colours 0 to 3.
+pub fn FatTree.sketch(self) -> Sketch {
+  var tree = Sketch { colours: List.filled(@groups * @cores, 0), links: [] }
+  for _ in 0..@pods {
+    uppers = List.filled_by(@groups, _ => add_node(edit tree, 1))
+    for core in 0..@groups * @cores { tree.links.push((core, uppers[core / @cores], 0)) }
+    for _ in 0..@lowers {
+      lower = add_node(edit tree, 2)
+      for upper in uppers { tree.links.push((upper, lower, 0)) }
+      for _ in 0..@hosts { _ = add_owned(edit tree, lower, 3) }
+    }
+  }
+
+  tree
+}
+
+// The usual fat tree, with a colour for each layer.
+pub fn fat_tree(ports: Size, colours: [Int]) -> Sketch {
+  half = ports / 2
+  recoloured(
+    FatTree { groups: half, pods: ports, cores: half, lowers: half, hosts: half }.sketch(),
+    colours,
+  )
+}
+
 pub fn recoloured(sketch: Sketch, colours: [Int]) -> Sketch {
   Sketch { ..sketch, colours: sketch.colours.map(colour => colours[colour]) }
 }
