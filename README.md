@@ -57,6 +57,8 @@ Two faults can go unnoticed, and give isomorphic graphs different forms, or orbi
 Only compare forms that came from the same orderings and the same version of this package.
 `relabelled` and `relabelled_with` don't check the ordering.
 
+**This version gives some graphs other forms than earlier ones did, so a catalogue has to be rebuilt.**
+
 ## Relations
 A relation has a kind, a list of nodes and a colour. Its kind says which lists mean the same:
 
@@ -247,7 +249,7 @@ hundreds of large generators.
   permutation, and ones of up to about 40 nodes with a graph that spells the relations out as edges.
 - A form's mirror image is the form of the mirrored graph, and mirroring it again gives the form back.
   Both rest on isomorphic graphs getting equal forms.
-- A graph without relations has the answers and the work that it had before there were any.
+- Some hundreds of graphs' forms are pinned, so that a change to them is noticed.
 - No generator is the identity, and they're fewer than the nodes.
 - The limit bounds the time. test/work.py measures what the search really does for each step that it
   counts, on graphs that stress its different parts, and other tests pin the counts.

@@ -53,6 +53,11 @@ pub fn Partition.new(classes: [Int], helpers: Size = 0) -> Partition {
   Partition { order, helpers_start: classes.size - helpers, nodes, cells, cell_count }
 }
 
+// The partition of just these nodes, which are numbered by their places in the list.
+pub fn Partition.restricted(self, nodes: [u32]) -> Partition {
+  Partition.new(nodes.map(node => Int(@cell_of(node))), @helpers_among(nodes))
+}
+
 pub fn Partition.cell_of(self, node: Int) -> u32 { @nodes[node].cell }
 
 pub fn Partition.cell_size(self, cell: Int) -> Size { Int(@cells[cell].end) - cell }
@@ -66,6 +71,11 @@ pub fn Partition.helpers_among(self, nodes: [u32]) -> Size {
 
 // Whether every node has a cell to itself.
 pub fn Partition.is_discrete(self) -> Bool { @cell_count == @order.size }
+
+// Whether all the cells have one size.
+pub fn Partition.has_even_cells(self) -> Bool {
+  @nodes.all(node => @cell_size(node.cell) == @cell_size(0))
+}
 
 // Splits cells until the partition is equitable, which means that any two nodes in one cell have
 // the same number of arcs of each kind to each cell.

@@ -31,7 +31,14 @@ pub fn Pieces.main_piece(self) -> Size? {
   none
 }
 
-// Like `split`, but returns none as soon as it's clear that there's only one piece.
+pub fn split_all(network: Network, partition: Partition, edit budget: Budget) -> Pieces {
+  claim if succeeds { Budget.spend never failed }
+
+  split(network, partition, network.size(), edit budget)
+    else panic("no piece is larger than the whole")
+}
+
+// Like `split_all`, but returns none as soon as it's clear that there's only one piece.
 pub fn split_if_divided(network: Network, partition: Partition, edit budget: Budget) -> Pieces? {
   require not partition.is_discrete()
   claim if succeeds { Budget.spend never failed }

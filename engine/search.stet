@@ -11,7 +11,8 @@
 //
 // A path also ends where the network has fallen into small pieces, which are solved one by one.
 // While one piece is most of what's left, the search picks its cells from that one alone. Branching
-// in the others too would try every combination of their choices.
+// in the others too would try every combination of their choices. If that piece has hubs, it picks
+// only those, since that's the shortest way to make it fall apart.
 //
 // A path that has got ahead of the best leaf has no trace to prune by. If it took arbitrary
 // children, each of its levels would be improved on by another such path, and so on. So it looks
@@ -19,17 +20,18 @@
 
 import graph { UnionFind }
 import ./budget { Budget }
+import ./hubs
 import ./network { Network }
 import ./partition { Partition }
-import ./pieces
+import ./pieces { Pieces }
 import ./solver { Solution }
 import ./stabiliser { Stabiliser }
 import ./symmetry { Symmetry }
 import ./trace { Trace }
 
-// For each node, whether it was in the main piece when the path last looked for pieces. All the
-// nodes of a cell agree.
-type Focus = Frozen<List<Bool>>
+// The nodes that may be singled out, which were in the main piece when the path last found pieces.
+// All the nodes of a cell agree, and those cells lie within `start..end`.
+type Focus { has_node: Frozen<List<Bool>>, start: Size, end: Size }
 
 // A node of the search tree, on the path that's being explored.
 type Level {
@@ -66,12 +68,17 @@ type Search {
   orbits: UnionFind = UnionFind.new(),
 }
 
-// The partition has to be equitable, and not yet discrete.
-pub fn solve(network: Network, take partition: Partition, edit budget: Budget) -> Solution {
+// The partition has to be equitable, and not yet discrete. The targets are from `hubs.find`.
+pub fn solve(
+  network: Network,
+  take partition: Partition,
+  targets: [u32],
+  edit budget: Budget,
+) -> Solution {
   claim if succeeds { Budget.spend never failed }
 
   var search = Search { partition, stabiliser: Stabiliser.new(network.size()) }
-  search.focus_on(search.partition.order, edit budget)
+  search.focus_on(targets, edit budget)
   while not search.levels.is_empty() {
     child = search.next_child(network, edit budget) else {
       _ = search.levels.pop()
@@ -96,35 +103,54 @@ fn Search.visit(edit self, network: Network, edit budget: Budget) {
   }
 
   // Looking for pieces costs as much as a leaf, so it waits for a depth that's a power of two, or
-  // for the main piece to be settled.
+  // for the focus to be settled.
   depth = @levels.size
-  if (depth & (depth - 1)) != 0 and @next_cell(@levels[depth - 1], edit budget) is some(cell) {
-    @open_level(cell, @levels[depth - 1].focus)
-    return
-  }
-
-  all = pieces.split_if_divided(network, @partition, edit budget) else {
-    @focus_on(@partition.order, edit budget)
-    return
+  all = if @next_cell(@levels[depth - 1], edit budget) is some(cell) {
+    is_due = (depth & (depth - 1)) == 0
+    divided = if is_due { pieces.split_if_divided(network, @partition, edit budget) } else { none }
+    divided else {
+      @open_level(cell, @levels[depth - 1].focus)
+      return
+    }
+  } else {
+    pieces.split_all(network, @partition, edit budget)
   }
 
   // The pieces are solved again at each leaf, so that only pays if they're all much smaller.
-  if all.main_piece() is some(piece) {
-    @partition.separate(all.nodes_of(piece))
-    @focus_on(all.nodes_of(piece), edit budget)
-  } else {
+  piece = all.main_piece() else {
     @visit_leaf(network, solver.solve_pieces(all, @partition, edit budget), edit budget)
+    return
   }
+
+  @partition.separate(all.nodes_of(piece))
+  @focus_on(@targets_in(all, piece, edit budget), edit budget)
 }
 
-// Opens a level in the main piece, whose nodes have cells of their own. Looking for the piece has
-// paid for this.
+// A path that has begun on some hubs keeps to those, as long as any are left in the main piece.
+fn Search.targets_in(self, all: Pieces, piece: Size, edit budget: Budget) -> List<u32> {
+  nodes = all.nodes_of(piece)
+  kept = nodes.filter(node => @levels[@levels.size - 1].focus.has_node[node])
+  if @partition.helpers_among(kept) < kept.size < nodes.size { return kept }
+
+  (network, partition) = (all.network_of(piece), @partition.restricted(nodes))
+  hubs.find(network, partition, edit budget).map(index => nodes[index])
+}
+
+// Opens a level among some nodes of the main piece, which have cells of their own. Looking for them
+// has paid for this.
 fn Search.focus_on(edit self, nodes: [u32], edit budget: Budget) {
-  var flags = List.filled(@partition.order.size, false)
-  for node in nodes { flags[node] = true }
-  focus = Frozen.of(flags)
-  cell = @largest_cell(focus, 0, nodes.size, edit budget)
-    else panic("the main piece has most of some cell")
+  var flags = List.filled(@partition.order.size, false), start = flags.size, end = 0
+  for node in nodes {
+    flags[node] = true
+    cell = Int(@partition.cell_of(node))
+    start = min(start, cell)
+    end = max(end, cell + @partition.cell_size(cell))
+  }
+
+  // Helpers are never singled out, which keeps the generators fewer than the caller's nodes.
+  focus = Focus { has_node: Frozen.of(flags), start, end: min(end, @partition.helpers_start) }
+  cell = @largest_cell(focus, start, nodes.size, edit budget)
+    else panic("the main piece has several nodes of each of its cells")
 
   @open_level(cell, focus)
 }
@@ -148,16 +174,15 @@ fn Search.next_cell(self, parent: Level, edit budget: Budget) -> u32? {
     return cell
   }
 
-  @largest_cell(parent.focus, 0, @partition.order.size, edit budget)
+  @largest_cell(parent.focus, parent.focus.start, @partition.order.size, edit budget)
 }
 
 // The first of the largest cells in the focus from `start` on, unless they're all single nodes.
-// Helpers are never singled out, which is what keeps the generators fewer than the caller's nodes.
-fn Search.largest_cell(self, focus: Focus, start: u32, enough: Size, edit budget: Budget) -> u32? {
+fn Search.largest_cell(self, focus: Focus, start: Size, enough: Size, edit budget: Budget) -> u32? {
   var largest: u32? = none, largest_size = 1, cell = Int(start), steps = 0
-  while cell < @partition.helpers_start and largest_size < enough {
+  while cell < focus.end and largest_size < enough {
     size = @partition.cell_size(cell)
-    if size > largest_size and focus[@partition.order[cell]] {
+    if size > largest_size and focus.has_node[@partition.order[cell]] {
       largest = u32(cell)
       largest_size = size
     }

@@ -4,6 +4,7 @@
 // exponential time on components that refinement can't tell apart.
 
 import ./budget { Budget }
+import ./hubs
 import ./network { Network }
 import ./partition { Partition }
 import ./pieces { Pieces }
@@ -24,10 +25,7 @@ pub fn solve(network: Network, partition: Partition, edit budget: Budget) -> Sol
   claim if succeeds { Budget.spend never failed }
 
   if partition.is_discrete() { return Solution { order: partition.order } }
-  all = pieces.split(network, partition, network.size(), edit budget)
-    else panic("no piece is larger than the whole")
-
-  solve_pieces(all, partition, edit budget)
+  solve_pieces(pieces.split_all(network, partition, edit budget), partition, edit budget)
 }
 
 // Like `solve`, for a network that has been cut up already.
@@ -40,10 +38,9 @@ pub fn solve_pieces(all: Pieces, partition: Partition, edit budget: Budget) -> S
     nodes = all.nodes_of(piece)
     network = all.network_of(piece)
     budget.spend(nodes.size + network.arcs.size)
-    classes = nodes.map(node => Int(partition.cell_of(node)))
-    inner = Partition.new(classes, partition.helpers_among(nodes))
+    inner = partition.restricted(nodes)
     solution = if all.size() == 1 {
-      search.solve(network, inner, edit budget)
+      search.solve(network, inner, hubs.find(network, inner, edit budget), edit budget)
     } else {
       solve(network, inner, edit budget)
     }

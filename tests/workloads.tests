@@ -15,10 +15,10 @@ test "each part of the search is charged as it was" {
   ]
 
   expect sketches.map(sketch => Int(sketch.graph().canonicalise().work))
-    == [2075, 5088, 6647, 81_493, 12_249, 3038, 114_960]
+    == [2075, 5212, 5499, 80_010, 12_495, 3370, 41_039]
 }
 
 test "the search and the check of relations are charged as they were" {
   sketches = [inositol(6, _ => false), all_messages(4), all_but_one(10)]
-  expect sketches.map(sketch => Int(sketch.graph().canonicalise().work)) == [2369, 6437, 964]
+  expect sketches.map(sketch => Int(sketch.graph().canonicalise().work)) == [2423, 6882, 964]
 }
