@@ -11,14 +11,20 @@ import ./partition { Partition }
 // With more hubs than one in this many nodes, the largest cell is the better place to search.
 const nodes_for_each_hub = 4
 
-// Returns the nodes that a search should single out, which are all of them if there are no hubs.
-// The network has to be in one piece, and the partition equitable.
-pub fn find(network: Network, partition: Partition, edit budget: Budget) -> List<u32> {
+// Both lists are whole cells, and which ones doesn't depend on the numbering.
+pub data Hubs {
+  targets: List<u32>,   // The nodes that a search should single out. They aren't all helpers.
+  cut: List<u32> = [],  // Hubs that leave no piece over half the network, if there are such.
+}
+
+// The network has to be in one piece, and the partition equitable. If there are no hubs, every node
+// is a target.
+pub fn find(network: Network, partition: Partition, edit budget: Budget) -> Hubs {
   claim if succeeds { Budget.spend never failed }
 
   size = network.size()
   budget.spend(size)
-  if partition.has_even_cells() { return partition.order }
+  if partition.has_even_cells() { return Hubs { targets: partition.order } }
 
   // A node stands out by having many arcs, and few others like it. The shift keeps the fraction.
   prominence = List.filled_by(size, node => {
@@ -28,14 +34,15 @@ pub fn find(network: Network, partition: Partition, edit budget: Budget) -> List
   var nodes = copy partition.order
   nodes.sort_by_int(node => prominence[node])
   common = prominence[nodes[size - 1 - size / nodes_for_each_hub]]
-  if common == prominence[nodes[size - 1]] { return partition.order }
+  if common == prominence[nodes[size - 1]] { return Hubs { targets: partition.order } }
 
   // The hubs are the fewest nodes from the end that leave no piece over half the network, or else
   // leave far more pieces than there are hubs.
-  var rest = Subnetwork { sizes: List.filled(size, 0) }, first_hub = size
+  var rest = Subnetwork { sizes: List.filled(size, 0) }, first_hub = size, first_cut = size
   for place, node in nodes {
     if prominence[node] > common and prominence[node] > prominence[nodes[place - 1]] {
       is_halved = 2 * rest.largest <= size
+      if is_halved { first_cut = place }
       if is_halved or rest.piece_count > (size - place).pow(2) { first_hub = place }
     }
 
@@ -43,7 +50,7 @@ pub fn find(network: Network, partition: Partition, edit budget: Budget) -> List
     rest.add(network, node)
   }
 
-  targets_for(nodes[first_hub..], network, partition)
+  Hubs { targets: targets_for(nodes[first_hub..], network, partition), cut: nodes[first_cut..] }
 }
 
 // A search can't single out helpers, so where all the hubs are those, their neighbours stand in.

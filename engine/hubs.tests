@@ -11,7 +11,7 @@ fn targets_of(sketch: Sketch, helpers: Size = 0) -> List<u32> {
   arcs = network.encode(List.filled(sketch.colours.size, u32(0)), ends).network
   var partition = Partition.new(sketch.colours, helpers), work = Budget.new(1_000_000)
   partition.refine(arcs, edit work)
-  find(arcs, partition, edit work).sorted()
+  find(arcs, partition, edit work).targets.sorted()
 }
 
 test "the hubs are the switches, though a rack has more edges, or the racks if they're far fewer" {

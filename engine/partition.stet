@@ -28,7 +28,7 @@ pub type Partition {
   pub readonly helpers_start: Size,  // The cells from here on have the relations' helper nodes.
   nodes: List<Node>,
   cells: List<Cell>,  // Only the items at a cell's start mean anything.
-  cell_count: u32 = 0,
+  pub readonly cell_count: u32 = 0,
   history: List<Split> = [],
   splitters: Heap<Splitter> = Heap(),  // The cells that may still split others.
   // These two are scratch space for `refine_step`.

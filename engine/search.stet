@@ -133,7 +133,7 @@ fn Search.targets_in(self, all: Pieces, piece: Size, edit budget: Budget) -> Lis
   if @partition.helpers_among(kept) < kept.size < nodes.size { return kept }
 
   (network, partition) = (all.network_of(piece), @partition.restricted(nodes))
-  hubs.find(network, partition, edit budget).map(index => nodes[index])
+  hubs.find(network, partition, edit budget).targets.map(index => nodes[index])
 }
 
 // Opens a level among some nodes of the main piece, which have cells of their own. Looking for them

@@ -3,6 +3,7 @@
 // A search of the whole would take quadratic time on a tree or on many copies of one component, and
 // exponential time on components that refinement can't tell apart.
 
+import graph { UnionFind }
 import ./budget { Budget }
 import ./hubs
 import ./network { Network }
@@ -20,7 +21,7 @@ pub data Solution { order: List<u32>, generators: List<Symmetry> = [] }
 type Shape = (List<u32>, List<u64>)
 
 // The partition has to be equitable. A piece only divides again if it shares its cells with others
-// that are at least half its size, so the recursion's depth is logarithmic.
+// that are at least half its size, or if it has look-alikes, so the recursion stays shallow.
 pub fn solve(network: Network, partition: Partition, edit budget: Budget) -> Solution {
   claim if succeeds { Budget.spend never failed }
 
@@ -40,7 +41,7 @@ pub fn solve_pieces(all: Pieces, partition: Partition, edit budget: Budget) -> S
     budget.spend(nodes.size + network.arcs.size)
     inner = partition.restricted(nodes)
     solution = if all.size() == 1 {
-      search.solve(network, inner, hubs.find(network, inner, edit budget), edit budget)
+      solve_undivided(network, inner, edit budget)
     } else {
       solve(network, inner, edit budget)
     }
@@ -60,6 +61,52 @@ pub fn solve_pieces(all: Pieces, partition: Partition, edit budget: Budget) -> S
   }
 
   Solution { order: merged_order(copies, partition), generators }
+}
+
+// Like `solve`, for a network that's in one piece.
+fn solve_undivided(network: Network, take partition: Partition, edit budget: Budget) -> Solution {
+  claim if succeeds { Budget.spend never failed }
+
+  found = hubs.find(network, partition, edit budget)
+  if without_look_alikes(network, partition, found.cut, edit budget) is some(finer) {
+    return solve(network, finer, edit budget)
+  }
+
+  search.solve(network, partition, found.targets, edit budget)
+}
+
+// Refinement can't tell a rack with a cycle of six from one with two cycles of three, and a search
+// that singled out such racks would try them in every order. So this solves the pieces that the
+// hubs hold together, and splits the cells by their orbits, which every symmetry has to keep.
+// Returns an equitable partition, or none if no cell was split.
+fn without_look_alikes(
+  network: Network,
+  partition: Partition,
+  hub_nodes: [u32],
+  edit budget: Budget,
+) -> Partition? {
+  claim if succeeds { Budget.spend never failed }
+
+  if hub_nodes.is_empty() { return none }
+
+  // Each hub gets a cell of its own, and so is in no piece. Helpers count as any other node here,
+  // since without the hubs they can have symmetries of their own.
+  var classes = List.filled_by(network.size(), node => Int(partition.cell_of(node)) << 32)
+  for hub in hub_nodes { classes[hub] += hub }
+  solution = solve(network, Partition.new(classes), edit budget)
+
+  // An orbit's class is its last place in the canonical order, and the hubs keep their cells.
+  budget.spend(network.size())
+  var orbits = UnionFind.new()
+  for generator in solution.generators { _ = symmetry.join_orbits(edit orbits, generator) }
+  for place, node in solution.order { classes[orbits.find(node)] = place }
+  for node in solution.order { classes[node] = classes[orbits.find(node)] }
+  for hub in hub_nodes { classes[hub] = partition.cell_of(hub) }
+
+  var finer = Partition.new(classes, helpers: network.size() - partition.helpers_start)
+  if finer.cell_count == partition.cell_count { return none }
+  finer.refine(network, edit budget)
+  finer
 }
 
 // Fills each cell with its nodes from one piece after another, in the order of their shapes.

@@ -1,9 +1,9 @@
 // Graphs whose search is deep, and has several kinds of node to choose from at every level.
 
 import random { Rng }
-import ./families { cycle, paired_hubs, plain, union }
+import ./families { cycle, paired_hubs, plain, rooks, shrikhande, union }
 import ./model { Sketch, identity, prime_factors }
-import ./survey { survey_in_primes }
+import ./survey { answered, survey_in_primes }
 
 test "sixteen hubs with five rings each are within a small work limit" {
   var rng = random.new(each(0..3))
@@ -18,6 +18,10 @@ test "many hubs with a small rigid graph each are within a small work limit" {
   sketch = paired_hubs(28, plain(12, cycle(12).links + chords))
   found = sketch.shuffled(edit rng).graph().canonicalise(work_limit: 20_000_000)
   expect Set.of(found.orbits).size == 14
+}
+
+test "eight hubs with two strongly regular graphs each are within a small work limit" {
+  expect answered(paired_hubs(8, union([rooks(4), shrikhande()])), 1_000_000).1 == 4
 }
 
 fn random_rings(count: Size, edit rng: Rng) -> Sketch {

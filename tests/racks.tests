@@ -1,10 +1,11 @@
 // A model checker's states, whose racks look alike but aren't.
 
 import random { Rng }
+import ./backtracking { Backtracker }
 import ./families { cycle, random_cubic, union }
 import ./installations { alternate_crews, racks, recoloured }
 import ./model { Sketch, handed, identity }
-import ./survey { answered, survey }
+import ./survey { answered, survey, survey_in_primes }
 
 const small_limit = 1_000_000
 
@@ -54,4 +55,12 @@ test "look-alike racks never multiply the work, whatever else they have" (
   orbits = 1 + kinds.sum(kind => Set.of(kind.graph.canonicalise().orbits).size + 2 + Int(idle > 0))
   limit = 50 * (crews.size + switches) * (state.colours.size + state.links.size)
   expect answered(state, limit).1 == orbits
+}
+
+test "telling racks apart loses no symmetry" (seed: u32, is_directed: Bool) {
+  set_time_limit(120s)
+  var rng = random.new(seed)
+  crews = List.filled_by(2 + rng.below(2), _ => random_crew(is_directed, edit rng))
+  state = Sketch { ..racks(crews, rng.below(3), 2 + rng.below(3)), is_directed }
+  expect survey_in_primes(state, 2).1 == Backtracker.new(state).count_in_primes()
 }

@@ -123,6 +123,14 @@ fn spelled_out(sketch: Sketch) -> Sketch {
   result
 }
 
+fn expect_same_as_spelled_out(sketch: Sketch) {
+  size = sketch.colours.size
+  found = spelled_out(sketch).graph().canonicalise()
+  generators = found.generators.map(generator => identity(size).map(node => generator.image(node)))
+  expect survey_in_primes(sketch, 3).1 == order_in_primes(generators, size)
+  expect sketch.graph().canonicalise().orbits == found.orbits[..size]
+}
+
 test "uneven parts on hubs have the symmetries that spelling out their relations gives" (
   seed: u32,
 ) {
@@ -132,9 +140,41 @@ test "uneven parts on hubs have the symmetries that spelling out their relations
   var sketch = union(List.filled_by(1 + rng.below(3), _ => parts[rng.below(2)]))
   if rng.below(2) == 0 { sketch = with_hubs(sketch, 1 + rng.below(2)) }
   sketch.is_directed = rng.below(2) == 0
-  size = sketch.colours.size
-  found = spelled_out(sketch).graph().canonicalise()
-  generators = found.generators.map(generator => identity(size).map(node => generator.image(node)))
-  expect survey_in_primes(sketch, 3).1 == order_in_primes(generators, size)
-  expect sketch.graph().canonicalise().orbits == found.orbits[..size]
+  expect_same_as_spelled_out(sketch)
+}
+
+// Copies of some parts, which all share their first row. Without it, what's left of a relation can
+// have more symmetries than the whole.
+fn sharing_a_row(width: Size, edit rng: Rng) -> Sketch {
+  var sketch = plain(width, [])
+  for _ in 0..1 + rng.below(3) {
+    own = 1 + rng.below(width)
+    kind = rng.below(4)
+    first = random_permutation(width + own, edit rng)[
+      ..if kind == handed { 4 } else { 2 + rng.below(3) }
+    ].list()
+    for _ in 0..1 + rng.below(3) {
+      start = sketch.colours.size
+      sketch.colours.grow_by(own, 1)
+      for shift in 0..width * own {
+        nodes = first.map(node => if node < width {
+          (node + shift) % width
+        } else {
+          start + (node + shift) % own
+        })
+
+        sketch.ties.push_unique((kind, nodes, 0))
+      }
+    }
+  }
+
+  sketch
+}
+
+test "parts whose relations share hubs have the symmetries that spelling those out gives" (
+  seed: u32,
+) {
+  set_time_limit(120s)
+  var rng = random.new(seed)
+  expect_same_as_spelled_out(sharing_a_row(3 + rng.below(2), edit rng))
 }

@@ -45,5 +45,5 @@ test "graphs keep the forms that this version gives them" {
     }
   }
 
-  expect digest == 11_449_554_585_719_959_817
+  expect digest == 12_288_122_821_449_288_501
 }

@@ -6,6 +6,7 @@ import ./families {
   all_but_one, all_messages, binary_tree, cfi, complement, corona, cycle, inositol, paired_hubs,
   plain, random_cubic, random_latin_square, rooks, union, with_hubs,
 }
+import ./installations { alternate_crews, fat_tree, racks }
 import ./model { Sketch, identity }
 
 pub type Workload =
@@ -23,6 +24,8 @@ pub type Workload =
   | handed_relations
   | many_relations
   | long_check_of_relations
+  | many_hubs
+  | look_alikes_on_hubs
 
 fn sketch_of(workload: Workload) -> Sketch {
   var rng = random.new(1)
@@ -46,6 +49,8 @@ fn sketch_of(workload: Workload) -> Sketch {
     :handed_relations => inositol(3000, _ => false)
     :many_relations => all_messages(16)
     :long_check_of_relations => all_but_one(300)
+    :many_hubs => fat_tree(32, [0, 0, 0, 0])
+    :look_alikes_on_hubs => racks(alternate_crews(2000), 7)
   }
 }
 

@@ -15,10 +15,10 @@ test "each part of the search is charged as it was" {
   ]
 
   expect sketches.map(sketch => Int(sketch.graph().canonicalise().work))
-    == [2075, 5212, 5499, 80_010, 12_495, 3370, 41_039]
+    == [2075, 5212, 7011, 80_010, 12_495, 3370, 46_359]
 }
 
 test "the search and the check of relations are charged as they were" {
   sketches = [inositol(6, _ => false), all_messages(4), all_but_one(10)]
-  expect sketches.map(sketch => Int(sketch.graph().canonicalise().work)) == [2423, 6882, 964]
+  expect sketches.map(sketch => Int(sketch.graph().canonicalise().work)) == [2423, 7294, 964]
 }
