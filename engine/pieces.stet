@@ -22,13 +22,15 @@ pub fn Pieces.network_of(self, piece: Size) -> Network {
   @rows.rows(@starts[piece], @starts[piece + 1])
 }
 
-// The piece that has more nodes than all the others together, if there is one.
-pub fn Pieces.main_piece(self) -> Size? {
-  for piece in 0..@size() {
-    if 2 * @nodes_of(piece).size > @nodes.size { return piece }
-  }
-
-  none
+// The piece that a search at this depth should go on in, if there is one. It has more nodes than
+// all the others together, or else it's over twice as large as any other, and too large to solve
+// again for each level above.
+pub fn Pieces.main_piece(self, depth: Size) -> Size? {
+  sizes = List.filled_by(@size(), piece => @nodes_of(piece).size)
+  piece = try sizes.find_max_by(size => size)
+  is_unrivalled = sizes.count(size => 2 * size >= sizes[piece]) == 1
+  repeats = if is_unrivalled { max(depth, 2) } else { 2 }
+  if repeats * sizes[piece] > @nodes.size { piece } else { none }
 }
 
 pub fn split_all(network: Network, partition: Partition, edit budget: Budget) -> Pieces {

@@ -30,6 +30,17 @@ test "a kind that reaches exactly half of a cell is kept" {
 }
 
 test "a main piece has more than half the nodes" {
-  expect pieces_of(false, 10, [1], 10) is some(one) and one.main_piece() == 0
-  expect pieces_of(false, 10, [2], 10) is some(two) and two.main_piece() is none
+  expect pieces_of(false, 10, [1], 10) is some(one) and one.main_piece(depth: 1) == 0
+  expect pieces_of(false, 10, [2], 10) is some(two) and two.main_piece(depth: 1) is none
+}
+
+fn of_sizes(sizes: [Int]) -> Pieces {
+  starts = List.filled_by(sizes.size + 1, i => u32(sizes[..i].sum()))
+  Pieces { nodes: List.filled_by(sizes.sum(), node => u32(node)), starts, rows: Network.new() }
+}
+
+test "a deep search goes on in a smaller piece, unless that has a rival" {
+  expect of_sizes([2, 2, 5, 2, 2, 2]).main_piece(depth: 3) is none
+  expect of_sizes([2, 2, 5, 2, 2, 2]).main_piece(depth: 4) == 2
+  expect of_sizes([2, 3, 5, 2, 2, 1]).main_piece(depth: 4) is none
 }

@@ -10,8 +10,8 @@
 // group.
 //
 // A path also ends where the network has fallen into small pieces, which are solved one by one.
-// While one piece is most of what's left, the search picks its cells from that one alone. Branching
-// in the others too would try every combination of their choices. If that piece has hubs, it picks
+// While one piece is much the largest, the search picks its cells from that one alone. Branching in
+// the others too would try every combination of their choices. If that piece has hubs, it picks
 // only those, since that's the shortest way to make it fall apart.
 //
 // A path that has got ahead of the best leaf has no trace to prune by. If it took arbitrary
@@ -102,11 +102,11 @@ fn Search.visit(edit self, network: Network, edit budget: Budget) {
     return
   }
 
-  // Looking for pieces costs as much as a leaf, so it waits for a depth that's a power of two, or
-  // for the focus to be settled.
+  // Looking for pieces costs as much as a leaf, so it waits for a depth that's a power of two, for
+  // the focus to be settled, or for a node that split no cell but its own, and so had come loose.
   depth = @levels.size
   all = if @next_cell(@levels[depth - 1], edit budget) is some(cell) {
-    is_due = (depth & (depth - 1)) == 0
+    is_due = (depth & (depth - 1)) == 0 or @partition.mark() == @levels[depth - 1].mark + 1
     divided = if is_due { pieces.split_if_divided(network, @partition, edit budget) } else { none }
     divided else {
       @open_level(cell, @levels[depth - 1].focus)
@@ -117,7 +117,7 @@ fn Search.visit(edit self, network: Network, edit budget: Budget) {
   }
 
   // The pieces are solved again at each leaf, so that only pays if they're all much smaller.
-  piece = all.main_piece() else {
+  piece = all.main_piece(depth) else {
     @visit_leaf(network, solver.solve_pieces(all, @partition, edit budget), edit budget)
     return
   }
