@@ -63,6 +63,17 @@ pub fn paired_hubs(hubs: Size, ornament: Sketch) -> Sketch {
   result
 }
 
+// Like `paired_hubs`, but also joins each two pairs that share a hub. With enough hubs, the pairs
+// then hold most of the graph together by themselves.
+pub fn meshed_hubs(hubs: Size, ornament: Sketch) -> Sketch {
+  var result = paired_hubs(hubs, ornament)
+  ends = complete(hubs).links.map(((a, b, _)) => [a, b])
+  first = result.colours.size - ends.size
+  mesh = by_rule(ends.size, (a, b) => ends[a].any(hub => ends[b].has(hub)))
+  for (a, b, _) in mesh.links { result.links.push((first + a, first + b, 0)) }
+  result
+}
+
 // Joins each node of one graph to the same node of the other.
 pub fn linked(a: Sketch, b: Sketch) -> Sketch {
   var result = union([a, b])

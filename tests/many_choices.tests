@@ -1,7 +1,7 @@
 // Graphs whose search is deep, and has several kinds of node to choose from at every level.
 
 import random { Rng }
-import ./families { cycle, paired_hubs, plain, rooks, shrikhande, union }
+import ./families { cycle, meshed_hubs, paired_hubs, plain, rooks, shrikhande, union }
 import ./model { Sketch, identity, prime_factors }
 import ./survey { answered, survey_in_primes }
 
@@ -22,6 +22,11 @@ test "many hubs with a small rigid graph each are within a small work limit" {
 
 test "eight hubs with two strongly regular graphs each are within a small work limit" {
   expect answered(paired_hubs(8, union([rooks(4), shrikhande()])), 1_000_000).1 == 4
+}
+
+// These rings aren't told apart before the search, so it has to look ahead for good children.
+test "thirty meshed hubs with two rings each are within a small work limit" {
+  expect answered(meshed_hubs(30, union([cycle(3), cycle(4)])), 20_000_000).1 == 4
 }
 
 fn random_rings(count: Size, edit rng: Rng) -> Sketch {

@@ -3,8 +3,8 @@
 import graphform
 import random
 import ./families {
-  all_but_one, all_messages, binary_tree, cfi, complement, corona, cycle, inositol, paired_hubs,
-  plain, random_cubic, random_latin_square, rooks, union, with_hubs,
+  all_but_one, all_messages, binary_tree, cfi, complement, corona, cycle, inositol, meshed_hubs,
+  paired_hubs, plain, random_cubic, random_latin_square, rooks, union, with_hubs,
 }
 import ./installations { alternate_crews, fat_tree, racks }
 import ./model { Sketch, identity }
@@ -19,6 +19,7 @@ pub type Workload =
   | pieces_at_each_leaf
   | deep_path_to_many_pieces
   | main_piece_at_each_check
+  | many_choices
   | looking_ahead
   | long_check
   | handed_relations
@@ -44,7 +45,8 @@ fn sketch_of(workload: Workload) -> Sketch {
     }
     :main_piece_at_each_check =>
       with_hubs(union(List.filled_by(60, i => cycle(4 + 2 * i)) + [cycle(4000)]), 2)
-    :looking_ahead => paired_hubs(34, union(List.filled_by(5, i => cycle(3 + i))))
+    :many_choices => paired_hubs(34, union(List.filled_by(5, i => cycle(3 + i))))
+    :looking_ahead => meshed_hubs(34, union([cycle(3), cycle(4)]))
     :long_check => complement(cfi(random_cubic(60, edit rng), 1))
     :handed_relations => inositol(3000, _ => false)
     :many_relations => all_messages(16)

@@ -12,10 +12,11 @@ test "each part of the search is charged as it was" {
     product(shrikhande(), complete(3)),
     with_hubs(union([cycle(4), cycle(6), cycle(20)]), 2),
     paired_hubs(8, union([cycle(3), cycle(4), cycle(5)])).shuffled(edit rng),
+    meshed_hubs(30, union([cycle(3), cycle(4)])).shuffled(edit rng),
   ]
 
   expect sketches.map(sketch => Int(sketch.graph().canonicalise().work))
-    == [2075, 5212, 7011, 80_010, 12_495, 3370, 46_359]
+    == [2075, 5212, 7011, 80_010, 12_495, 3370, 46_359, 6_703_926]
 }
 
 test "the search and the check of relations are charged as they were" {
