@@ -141,10 +141,15 @@ its own mirror image.
 
 ## The work limit
 Hard graphs can take exponential time, so a search that needs more than `work_limit` steps fails
-with `:work_limit_exceeded`. A step is roughly one visit to a node or an edge, and the default of a
-billion takes about 5 to 30 seconds. The count is the same on every run, but depends on how the graph
-is numbered. It includes searching relations and checking the generators, and leaves out the sorting
-before and after the search.
+with `:work_limit_exceeded`. A step is roughly one visit to a node or an edge. The count is the same
+on every run, but depends on how the graph is numbered. It includes searching relations and checking
+the generators, and leaves out the sorting before and after the search.
+
+The default of a billion takes about 5 to 200 seconds, and for most graphs no more than about 30. The
+slow end is reached by sparse graphs with hundreds of thousands of nodes or more that all look alike
+and are joined at random, since nearly every step then waits for memory. Two rings through 400,000 or
+4,000,000 nodes, one of them shuffled, take 100 to 150 seconds to fail, and a random graph of degree 3
+with 4,000,000 nodes takes 90.
 
 A graph with over 2^30 nodes or edges fails with `:too_large`. Each relation counts towards both, by
 the length k of its list:
