@@ -160,7 +160,7 @@ the length k of its list:
 | Ring | k | 2k + 1 |
 | Handed | 6 | 25 |
 
-These times are from bench/main.stet and bench/relations.stet, on one core:
+These times are from the programs in bench/, on one core:
 
 | Graph | Nodes | Edges | Time |
 |-|-:|-:|-:|
@@ -172,14 +172,23 @@ These times are from bench/main.stet and bench/relations.stet, on one core:
 | Random Latin square | 400 | 11,400 | 1.0 s |
 | Cycle of 100,000 handed carbons | 300,000 | 300,000 | 2.7 s |
 | One set of all the nodes | 1,000,000 | 0 | 1.2 s |
+| 2,000 look-alike racks on two switches | 58,002 | 72,000 | 0.3 s |
+| 20,000 clients, with a sequence for each of two servers | 20,002 | 0 | 0.2 s |
+| Fat tree of 48 ports | 30,528 | 82,944 | 1.3 s |
 
-It's slowest where a deep search keeps meeting nodes that look alike but aren't. A
-Cai-Fürer-Immerman graph of 8,000 nodes can exceed the default limit, and so can one of just 300
-nodes that hangs two different strongly regular graphs on each of eight linked hubs. Some graphs
-exceed it that are only large, such as a random one of degree 3 with 600,000 nodes, or the product
-of two stars of 300. Deeply nested rotations are slow too: a tree in which every inner node is handed
-and has like branches takes over 130 million steps at 1,457 nodes, and each level more multiplies
-that by about 14.
+Where a few hubs, such as servers or switches, hold many parts together, the work is roughly in
+proportion to the graph's size times the number of hubs. These kinds of graph are slow:
+- **A deep search that keeps meeting nodes that look alike but aren't.** A Cai-Fürer-Immerman graph of
+  8,000 nodes can exceed the default limit.
+- **A large graph whose nodes all look alike, with little or no symmetry.** A random one of degree 3
+  with 600,000 nodes exceeds the limit. So do two rings through just 8,000 nodes, if they're the same
+  but for one swap.
+- **Many like hubs that share many like parts.** 20,000 clients of 30 servers are answered, and so is
+  a fat tree of 96 ports. With 50 servers or 100 ports they exceed the limit, and so does the product
+  of two stars of 300.
+- **Deeply nested symmetries.** A tree in which every inner node is handed and has like branches takes
+  75 million steps at 1,457 nodes, and each level more multiplies that by about 9. The product of two
+  complete binary trees of 255 nodes takes over 300 million.
 
 There's no separate limit on memory. A search keeps every symmetry that it finds, and on a large graph
 can use over a gigabyte before the default limit stops it.
@@ -254,10 +263,15 @@ hundreds of large generators.
   permutation, and ones of up to about 40 nodes with a graph that spells the relations out as edges.
 - A form's mirror image is the form of the mirrored graph, and mirroring it again gives the form back.
   Both rest on isomorphic graphs getting equal forms.
+- Your own orderings make equal forms, and can mirror each other's, if they agree on a graph's colours.
+  If they don't, the failure is `:different_orderings`, whatever the work limit.
 - Some hundreds of graphs' forms are pinned, so that a change to them is noticed.
 - No generator is the identity, and they're fewer than the nodes.
 - The limit bounds the time. test/work.py measures what the search really does for each step that it
-  counts, on graphs that stress its different parts, and other tests pin the counts.
+  counts, on graphs that stress its different parts, and other tests pin the counts. slow/limit.py,
+  which the gate doesn't run, times the default limit against the range above.
+- Racks, clients of servers and fat trees take polynomial work. The tests draw their shapes,
+  numberings and orders of colours.
 - The checks above never panic, and the search finishes on the benchmark's graphs.
 - Colours of other types, your own orderings, and the refusal of one that isn't total.
 
