@@ -107,10 +107,7 @@ pub proof fn only_one_ranking(a: [u32], b: [u32]) {
   claim if rank_alike(a, b) { a == b }
 
   if rank_alike(a, b) {
-    prove every i in 0..a.size { a[i] == b[i] } by {
-      is_no_higher(a, b, i)
-      is_no_higher(b, a, i)
-    }
+    prove every i in 0..a.size { a[i] == b[i] } by { is_no_higher(a, b, i) }
   }
 }
 
