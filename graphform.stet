@@ -371,7 +371,9 @@ pub fn Graph.canonicalise<N: Owned + Copy + Ordered, E: Owned + Copy + Ordered>(
   claim if succeeds { are_symmetries(result.generators, self) }
   claim if succeeds { are_orbits(result.orbits, result.generators, @colours.size) }
   claim if succeeds { result.work <= work_limit }
-  claim if succeeds { result.form.suits((a, b) => a < b, (a, b) => a < b) }
+  claim if succeeds and are_total(result.form.graph, (a, b) => a < b, (a, b) => a < b) {
+    result.form.suits((a, b) => a < b, (a, b) => a < b)
+  }
 
   @canonicalise_with((a, b) => a < b, (a, b) => a < b, work_limit)
 }
@@ -465,7 +467,11 @@ pub fn Form.mirrored<N: Owned + Copy + Ordered, E: Owned + Copy + Ordered>(
   claim if has_no_hand(@graph) { succeeds and identical(result, self) }
   claim if succeeds { are_isomorphic(@graph.mirrored(), result.graph) }
   claim if fails :work_limit_exceeded(limit) { limit == work_limit and Budget.spend failed _ }
-  claim if fails :different_orderings { not @suits((a, b) => a < b, (a, b) => a < b) }
+
+  spec is_ordered = are_total(@graph, (a, b) => a < b, (a, b) => a < b)
+  claim if fails :different_orderings {
+    not (is_ordered and @suits((a, b) => a < b, (a, b) => a < b))
+  }
 
   @mirrored_with((a, b) => a < b, (a, b) => a < b, work_limit)
 }
@@ -549,7 +555,10 @@ fn Graph.ranked<N: Owned + Copy + Equal, E: Owned + Copy + Equal>(
   claim if succeeds { are_tidy(result.relations, @colours.size) }
 
   if @is_too_large() { fail :too_large }
-  ColourRanks { nodes: node_ranks, edges: edge_ranks } = @colour_ranks(node_before, edge_before)
+
+  // Calling `colour_ranks` here would stop the proofs in a program whose colours are floats.
+  node_ranks = ranks(@colours, (a, b) => a == b, node_before) else fail :unordered_node_colours
+  edge_ranks = @edge_ranks(edge_before) else fail :unordered_edge_colours
   edges = List.filled_by(@edges.size, i => RankedEdge {
     from: u32(@edges[i].from),
     to: u32(@edges[i].to),
