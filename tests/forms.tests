@@ -62,6 +62,22 @@ test "colours without < take the caller's ordering" {
   expect chain([:carbon, :carbon, :oxygen]) != chain([:carbon, :oxygen, :carbon])
 }
 
+fn text_chain(atoms: [Str]) -> Form<Text, Int> {
+  var graph = Graph<Text, Int>.undirected()
+  for atom in atoms { _ = graph.add_node(atom) }
+  for node in 1..atoms.size { graph.add_edge(node - 1, node, 0) }
+  graph.canonicalise().form
+}
+
+test "forms can be colours" {
+  var graph = Graph<Form<Text, Int>, Int>.undirected()
+  for atoms in [["C", "C", "O"], ["C", "O", "C"], ["O", "C", "C"]] {
+    _ = graph.add_node(text_chain(atoms))
+  }
+
+  expect graph.canonicalise().orbits == [0, 1, 0]
+}
+
 test "an ordering that ties different colours is refused" {
   graph = Sketch { colours: [1, -1], links: [(0, 1, 2), (0, 1, -2)] }.graph()
   expect graph.canonicalise_with(

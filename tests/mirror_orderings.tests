@@ -3,7 +3,7 @@
 import graphform { Form }
 import random { Rng }
 import ./families { star }
-import ./model { Sketch, handed, identity, set, sketch_of }
+import ./model { Sketch, handed, identity, ring, set, sketch_of }
 
 fn rising(a: Int, b: Int) -> Bool { a < b }
 
@@ -56,6 +56,16 @@ test "an ordering that isn't total is refused before one that differs" {
   expect form.mirrored_with(falling, (_, _) => false) fails :unordered_edge_colours
   expect form.mirrored_with((_, _) => false, falling) fails :unordered_node_colours
   expect form.mirrored_with(rising, falling) fails :different_orderings
+}
+
+test "only a form with a handed relation remembers the order of its colours" {
+  kind = each(handed, ring)
+  ties = [(kind, [0, 1, 2, 3].list(), 0), (set, List<Int>(), 1)]
+  graph = Sketch { colours: [0, 1, 2, 3], links: [], ties }.graph()
+  (usual, other) = (graph.canonicalise().form, graph.canonicalise_with(rising, falling).form)
+  expect usual.graph == other.graph
+  expect (usual == other) == (kind == ring)
+  expect Set.of([usual, other]).size == if kind == ring { 1 } else { 2 }
 }
 
 const colour_count = 4

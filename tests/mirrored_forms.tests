@@ -83,6 +83,17 @@ test "butan-2-ol has no symmetry, and its form's mirror image is renumbered all 
   expect form.mirrored() == form_of(sketch.mirrored())
   expect form.mirrored().graph.edges != form.graph.edges
   expect form.graph.mirrored().edges == form.graph.edges
+
+  expected = Sketch {
+    colours: [0, 0, 0, 0, 1, 2],
+    links: [(0, 1, 0), (1, 3, 0), (2, 3, 0), (3, 4, 0), (3, 5, 0)],
+    ties: [(handed, [1, 2, 4, 5], 0)],
+  }
+
+  expect sketch.graph().canonicalise().relabelling == [2, 3, 1, 0, 5, 4]
+  expect sketch_of(form.graph) == expected
+  expect sketch_of(form.mirrored().graph)
+    == Sketch { ..expected, links: [(0, 2, 0)] + expected.links[1..] }
 }
 
 test "seven inositols are their own mirror images, and the other two are each other's" {

@@ -92,6 +92,15 @@ test "among 64 colours, any one pair that's the wrong way round is noticed" {
   }
 }
 
+test "among 100 colours, two that are tied are noticed" {
+  graph = Sketch { colours: identity(100), links: [] }.graph()
+  expect graph.canonicalise_with(
+    (a, b) => min(a, 98) < min(b, 98),
+    (a, b) => a < b,
+  ) fails :unordered_node_colours
+  expect graph.canonicalise_with((a, b) => a < b, (a, b) => a < b).orbits == identity(100)
+}
+
 test "an ordering that puts another colour between two equal ones is refused" {
   var graph = Graph<Set<Int>, ()>.undirected()
   for members in [[1, 4], [2, 3], [4, 1]] { _ = graph.add_node(Set.of(members)) }
@@ -111,4 +120,26 @@ test "a NaN colour is refused, and the two zeros are one colour" {
   expect graph.canonicalise().orbits == [0, 1, 0]
   _ = graph.add_node(0.0 / 0.0)
   expect graph.canonicalise() fails :unordered_node_colours
+}
+
+fn float_graph(first_node: F64, edge: F64, relation: F64) -> Graph<F64, F64> {
+  var graph = Graph<F64, F64>.undirected()
+  for colour in [first_node, 1.5, 2.5, 3.5] { _ = graph.add_node(colour) }
+  graph.add_edge(0, 1, edge)
+  graph.add_relation(:handed, [0, 1, 2, 3], relation)
+  graph
+}
+
+test "floats can colour nodes, edges and relations, and the form can be mirrored" {
+  found = float_graph(0.5, 1.0, 2.0).canonicalise()
+  expect found.orbits == [0, 1, 2, 3]
+  expect found.form.mirrored().graph.relations.map(relation => (relation.kind(), relation.nodes))
+    == [(:handed, [0, 1, 3, 2])]
+}
+
+test "a NaN on an edge or a relation is refused, unless one on a node is first" {
+  nan = 0.0 / 0.0
+  expect float_graph(0.5, nan, 2.0).canonicalise() fails :unordered_edge_colours
+  expect float_graph(0.5, 1.0, nan).canonicalise() fails :unordered_edge_colours
+  expect float_graph(nan, nan, 2.0).canonicalise() fails :unordered_node_colours
 }

@@ -1,4 +1,6 @@
 import ./families { complete, product, shrikhande }
+import ./installations { requests }
+import ./model { sequence }
 
 // test/work.py only notices a large loop that isn't paid for, and these counts notice any charge
 // that goes missing. A change to the search will move them. Renew them once that script passes.
@@ -22,4 +24,15 @@ test "each part of the search is charged as it was" {
 test "the search and the check of relations are charged as they were" {
   sketches = [inositol(6, _ => false), all_messages(4), all_but_one(10)]
   expect sketches.map(sketch => Int(sketch.graph().canonicalise().work)) == [2423, 7294, 964]
+}
+
+test "graphs with hubs keep their numbers of steps and of generators" {
+  found = [
+    racks(alternate_crews(14), 7),
+    requests(500, 2, sequence),
+    fat_tree(16, [0, 0, 0, 0]),
+  ].map(sketch => sketch.graph().canonicalise())
+
+  expect found.map(answer => Int(answer.work)) == [28_950, 87_523, 707_457]
+  expect found.map(answer => Int(answer.generators.size)) == [28, 500, 89]
 }
