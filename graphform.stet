@@ -14,15 +14,15 @@ import ./engine/relations { RankedRelation, are_tidy, tally }
 import ./engine/solver
 import ./engine/spelling
 import ./engine/symmetry { are_orbits }
-import ./isomorphism {
+import ./lemmas/edge_checker_is_sound { is_ranking, kept_rows_make_a_symmetry }
+import ./lemmas/mirroring_keeps_isomorphism { no_hand_is_its_own_mirror }
+import ./lemmas/relation_checker_is_sound { kept_counts_keep_relations, ranks_relations }
+import ./specs/isomorphism {
   are_in_order, are_isomorphic, are_least, are_symmetries, are_total, edges_and_relations,
   has_no_hand, is_in_order, is_isomorphism, is_mirror_image, is_numbering, links, meanings,
   moved_links, moved_meanings, orders_colours, orders_relation_colours,
 }
-import ./meaning { fits, least_fits, least_list, renumbered }
-import ./mirror { no_hand_is_its_own_mirror }
-import ./related { kept_counts_keep_relations, ranks_relations }
-import ./symmetric { is_ranking, kept_rows_make_a_symmetry }
+import ./specs/meaning { fits, least_fits, least_list, renumbered }
 
 pub data Edge<E: Owned> { from: Size, to: Size, colour: E }
 

@@ -2,17 +2,17 @@
 
 import ./engine/symmetry { are_orbits, is_closed }
 import ./graphform { Edge, Form, Graph, Relation, Symmetry }
-import ./isomorphism {
-  are_in_order, are_isomorphic, are_least, has_no_hand, meanings, moved_meanings, undoing,
-  are_symmetries, is_in_order, is_isomorphism, is_numbering, link, links, moved, moved_links,
-  origin, origin_undoes, edges_and_relations,
+import ./lemmas/mirroring_keeps_isomorphism { mirroring_keeps_isomorphism }
+import ./lemmas/relation_checker_is_sound { carrying_back }
+import ./specs/isomorphism {
+  are_in_order, are_isomorphic, are_least, are_symmetries, edges_and_relations, has_no_hand,
+  is_in_order, is_isomorphism, is_numbering, link, links, meanings, moved, moved_links,
+  moved_meanings, origin, origin_undoes, undoing,
 }
-import ./meaning {
+import ./specs/meaning {
   Meaning, carried, meaning, means_the_same, renumbered, renumbering_keeps_meaning,
   same_exactly_if_least_is,
 }
-import ./mirror { mirroring_keeps_isomorphism }
-import ./related { carrying_back }
 
 // Graphs that aren't isomorphic never share a form. It's stated for Int colours.
 pub fn equal_forms_are_isomorphic(a: Graph<Int, Int>, b: Graph<Int, Int>) -> ProofOnly<Bool> {

@@ -1,9 +1,9 @@
 // Checks that what the search calls a symmetry really is one, by the graph's own edges. It only
 // looks at the nodes that are moved, since a graph can have as many generators as nodes.
 
-import ../isomorphism { is_numbering }
+import ../lemmas/counting { fills }
+import ../specs/isomorphism { is_numbering }
 import ./budget { Budget }
-import ./counting { fills }
 import ./ends { Ends }
 import ./network { Arc }
 import ./symmetry { Symmetry }

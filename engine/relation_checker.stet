@@ -1,10 +1,12 @@
 // Checks that what the search calls a symmetry keeps the relations, by their own lists and not by
 // their helpers. Like the check on edges, it only looks at what a symmetry moves.
 
-import ../isomorphism { is_numbering }
-import ../meaning { ascending, carried, fits, least_list, renumbered, same_exactly_if_least_is }
+import ../lemmas/counting { counts_match, kept_counts_permute }
+import ../specs/isomorphism { is_numbering }
+import ../specs/meaning {
+  ascending, carried, fits, least_list, renumbered, same_exactly_if_least_is,
+}
 import ./budget { Budget }
-import ./counting { counts_match, kept_counts_permute }
 import ./relations { RankedRelation, Tally, are_tidy, is_tally, meaning_of }
 import ./spelling
 import ./symmetry { Move, Symmetry }

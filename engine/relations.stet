@@ -1,6 +1,6 @@
 // Relations as the engine sees them.
 
-import ../meaning { Meaning, fits, least_list }
+import ../specs/meaning { Meaning, fits, least_list }
 import ./spelling { Kind }
 
 // A relation that's written as its least list, and whose colour has been replaced by its rank. So

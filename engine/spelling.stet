@@ -1,6 +1,6 @@
 // The kinds of relation, and the ways to write one.
 
-import ../meaning {
+import ../specs/meaning {
   ascending, first_least_start, least_even_order, least_list, rotated, rotations_add,
 }
 

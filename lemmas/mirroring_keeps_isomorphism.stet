@@ -1,10 +1,10 @@
 // How mirror images and isomorphisms go together.
 
-import ./graphform { Graph }
-import ./isomorphism {
+import ../graphform { Graph }
+import ../specs/isomorphism {
   are_isomorphic, has_no_hand, is_isomorphism, is_mirror_image, meanings, moved_meanings,
 }
-import ./meaning { Meaning, meaning, reflected, reflecting_keeps_meaning, renumbered }
+import ../specs/meaning { Meaning, meaning, reflected, reflecting_keeps_meaning, renumbered }
 
 pub proof fn no_hand_is_its_own_mirror<N: Owned + Copy, E: Owned + Copy>(
   graph: Graph<N, E>,

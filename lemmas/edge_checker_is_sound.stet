@@ -1,11 +1,11 @@
 // Why a permutation that the checker accepts is a symmetry of the caller's own graph. The checker
 // sees ranks and rows of arcs, and this carries its verdict back to colours and edges.
 
-import ./engine/checker { carried, keeps_row, keeps_rows }
-import ./engine/ends { Ends, are_within, ends_like }
-import ./engine/network { Arc, RankedEdge }
-import ./graphform { Edge, Graph }
-import ./isomorphism {
+import ../engine/checker { carried, keeps_row, keeps_rows }
+import ../engine/ends { Ends, are_within, ends_like }
+import ../engine/network { Arc, RankedEdge }
+import ../graphform { Edge, Graph }
+import ../specs/isomorphism {
   is_isomorphism, is_numbering, link, links, meanings, moved, moved_links, moved_meanings, origin,
   origin_undoes,
 }

@@ -1,8 +1,8 @@
 // What it means for a renumbering to carry one graph onto another. The package's claims are written
 // in these terms. Nothing here is compiled, and it shares no code with what it judges.
 
-import ./engine/colours { is_total }
-import ./graphform { Edge, Graph, Relation, Symmetry }
+import ../engine/colours { is_total }
+import ../graphform { Edge, Graph, Relation, Symmetry }
 import ./meaning { Meaning, least_list, meaning, reflected, renumbered }
 
 // Whether `images` has each of the numbers 0..size exactly once.

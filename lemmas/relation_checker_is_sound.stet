@@ -1,13 +1,17 @@
 // Why a permutation that the checker of relations accepts keeps the caller's own relations. The
 // checker sees ranks and counts, and this carries its verdict back to colours.
 
-import ./engine/counting { kept_counts_permute }
-import ./engine/relation_checker { keeps_relations }
-import ./engine/relations { RankedRelation, are_tidy, meaning_of }
-import ./engine/spelling { Kind }
-import ./graphform { Relation }
-import ./isomorphism { is_numbering, meanings, moved_meanings, origin, origin_undoes, undoing }
-import ./meaning { Meaning, carried, fits, least_list, renumbered, renumbering_keeps_meaning }
+import ../engine/relation_checker { keeps_relations }
+import ../engine/relations { RankedRelation, are_tidy, meaning_of }
+import ../engine/spelling { Kind }
+import ../graphform { Relation }
+import ../specs/isomorphism {
+  is_numbering, meanings, moved_meanings, origin, origin_undoes, undoing,
+}
+import ../specs/meaning {
+  Meaning, carried, fits, least_list, renumbered, renumbering_keeps_meaning,
+}
+import ./counting { kept_counts_permute }
 
 // Whether these are the same relations, and only equal colours share a rank.
 pub spec fn ranks_relations<E: Owned + Copy>(

@@ -1,7 +1,7 @@
 // Which lists of nodes mean the same in each kind of relation, and which of them is the least.
 // Nothing here is compiled, and it shares no code with what it judges.
 
-import ./engine/spelling { Kind }
+import ../engine/spelling { Kind }
 
 // Whether a graph of this size can have this relation.
 pub spec fn fits(kind: Kind, nodes: [Int], size: Int) -> Bool {
