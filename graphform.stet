@@ -10,19 +10,21 @@ import ./engine/helpers
 import ./engine/network { RankedEdge }
 import ./engine/partition { Partition }
 import ./engine/relation_checker
-import ./engine/relations { RankedRelation, are_tidy, tally }
+import ./engine/relations { RankedRelation, fit_and_are_least, tally }
 import ./engine/solver
 import ./engine/spelling
 import ./engine/symmetry { are_orbits }
-import ./lemmas/edge_checker_is_sound { is_ranking, kept_rows_make_a_symmetry }
+import ./lemmas/edge_checker_is_sound { kept_rows_make_a_symmetry, stand_for_nodes_and_edges }
 import ./lemmas/mirroring_keeps_isomorphism { no_hand_is_its_own_mirror }
-import ./lemmas/relation_checker_is_sound { kept_counts_keep_relations, ranks_relations }
+import ./lemmas/relation_checker_is_sound { kept_counts_keep_relations, stand_for_relations }
 import ./specs/isomorphism {
-  are_in_order, are_isomorphic, are_least, are_symmetries, are_total, edges_and_relations,
-  has_no_hand, is_in_order, is_isomorphism, is_mirror_image, is_numbering, links, meanings,
-  moved_links, moved_meanings, orders_colours, orders_relation_colours,
+  are_isomorphic, are_symmetries, are_total, edges_and_relations, has_no_hand, is_isomorphism,
+  is_mirror_image, is_numbering, links, meanings, moved_links, moved_meanings,
 }
 import ./specs/meaning { fits, least_fits, least_list, renumbered }
+import ./specs/sorting {
+  are_edges_sorted, are_least, are_relations_sorted, orders_edge_colours, orders_relation_colours,
+}
 
 pub data Edge<E: Owned> { from: Size, to: Size, colour: E }
 
@@ -189,9 +191,9 @@ pub fn Graph.relabelled<N: Owned + Copy, E: Owned + Copy + Ordered>(
 ) -> Graph<N, E> fails InvalidRelabelling {
   claim succeeds == is_numbering(relabelling, @colours.size)
   claim if succeeds { is_isomorphism(self, relabelling, result) }
-  claim if succeeds { is_in_order(result.edges, (a, b) => a < b) }
+  claim if succeeds { are_edges_sorted(result.edges, (a, b) => a < b) }
   claim if succeeds {
-    are_least(result.relations) and are_in_order(result.relations, (a, b) => a < b)
+    are_least(result.relations) and are_relations_sorted(result.relations, (a, b) => a < b)
   }
 
   @relabelled_with(relabelling, (a, b) => a < b)
@@ -206,13 +208,13 @@ pub fn Graph.relabelled_with<N: Owned + Copy, E: Owned + Copy>(
 ) -> Graph<N, E> fails InvalidRelabelling {
   claim succeeds == is_numbering(relabelling, @colours.size)
   claim if succeeds { is_isomorphism(self, relabelling, result) }
-  claim if succeeds and orders_colours(@edges, edge_before) {
-    is_in_order(result.edges, edge_before)
+  claim if succeeds and orders_edge_colours(@edges, edge_before) {
+    are_edges_sorted(result.edges, edge_before)
   }
 
   claim if succeeds { are_least(result.relations) }
   claim if succeeds and orders_relation_colours(@relations, edge_before) {
-    are_in_order(result.relations, edge_before)
+    are_relations_sorted(result.relations, edge_before)
   }
 
   if relabelling.size != @colours.size { fail InvalidRelabelling {} }
@@ -245,7 +247,7 @@ fn relabelled_relations<E: Owned + Copy>(
   claim every relation in result { fits(relation.kind(), relation.nodes, size) }
   claim is_permutation(meanings(result), moved_meanings(relations, relabelling))
   claim are_least(result)
-  claim if orders_relation_colours(relations, before) { are_in_order(result, before) }
+  claim if orders_relation_colours(relations, before) { are_relations_sorted(result, before) }
 
   var moved = relations.map(relation => relabelled_relation(relation, relabelling))
   prove identical(meanings(moved), moved_meanings(relations, relabelling))
@@ -255,7 +257,9 @@ fn relabelled_relations<E: Owned + Copy>(
 
 fn sort_relations<E: Owned + Copy>(edit relations: [Relation<E>], before: fn(E, E) -> Bool) {
   claim is_permutation(relations, old relations)
-  claim if orders_relation_colours(old relations, before) { are_in_order(relations, before) }
+  claim if orders_relation_colours(old relations, before) {
+    are_relations_sorted(relations, before)
+  }
 
   prove if orders_relation_colours(relations, before) {
     is_strict_weak_order(relations, (a, b) => comes_before(a, b, before))
@@ -365,9 +369,12 @@ pub fn Graph.canonicalise<N: Owned + Copy + Ordered, E: Owned + Copy + Ordered>(
   work_limit: Size = default_work_limit,
 ) -> Canonical<N, E> fails Problem {
   claim if succeeds { is_isomorphism(self, result.relabelling, result.form.graph) }
-  claim if succeeds { is_in_order(result.form.graph.edges, (a, b) => a < b) }
+  claim if succeeds { are_edges_sorted(result.form.graph.edges, (a, b) => a < b) }
   claim if succeeds { are_least(result.form.graph.relations) }
-  claim if succeeds { are_in_order(result.form.graph.relations, (a, b) => a < b) }
+  claim if succeeds {
+    are_relations_sorted(result.form.graph.relations, (a, b) => a < b)
+  }
+
   claim if succeeds { are_symmetries(result.generators, self) }
   claim if succeeds { are_orbits(result.orbits, result.generators, @colours.size) }
   claim if succeeds { result.work <= work_limit }
@@ -388,13 +395,13 @@ pub fn Graph.canonicalise_with<N: Owned + Copy + Equal, E: Owned + Copy + Equal>
   work_limit: Size = default_work_limit,
 ) -> Canonical<N, E> fails Problem {
   claim if succeeds { is_isomorphism(self, result.relabelling, result.form.graph) }
-  claim if succeeds and orders_colours(@edges, edge_before) {
-    is_in_order(result.form.graph.edges, edge_before)
+  claim if succeeds and orders_edge_colours(@edges, edge_before) {
+    are_edges_sorted(result.form.graph.edges, edge_before)
   }
 
   claim if succeeds { are_least(result.form.graph.relations) }
   claim if succeeds and orders_relation_colours(@relations, edge_before) {
-    are_in_order(result.form.graph.relations, edge_before)
+    are_relations_sorted(result.form.graph.relations, edge_before)
   }
 
   claim if succeeds { are_symmetries(result.generators, self) }
@@ -550,9 +557,9 @@ fn Graph.ranked<N: Owned + Copy + Equal, E: Owned + Copy + Equal>(
   node_before: fn(N, N) -> Bool,
   edge_before: fn(E, E) -> Bool,
 ) -> Ranked fails Problem {
-  claim if succeeds { is_ranking(self, result.nodes, result.edges) }
-  claim if succeeds { ranks_relations(result.relations, @relations) }
-  claim if succeeds { are_tidy(result.relations, @colours.size) }
+  claim if succeeds { stand_for_nodes_and_edges(self, result.nodes, result.edges) }
+  claim if succeeds { stand_for_relations(result.relations, @relations) }
+  claim if succeeds { fit_and_are_least(result.relations, @colours.size) }
 
   if @is_too_large() { fail :too_large }
 

@@ -5,14 +5,14 @@ import ./graphform { Edge, Form, Graph, Relation, Symmetry }
 import ./lemmas/mirroring_keeps_isomorphism { mirroring_keeps_isomorphism }
 import ./lemmas/relation_checker_is_sound { carrying_back }
 import ./specs/isomorphism {
-  are_in_order, are_isomorphic, are_least, are_symmetries, edges_and_relations, has_no_hand,
-  is_in_order, is_isomorphism, is_numbering, link, links, meanings, moved, moved_links,
-  moved_meanings, origin, origin_undoes, undoing,
+  are_isomorphic, are_symmetries, edges_and_relations, has_no_hand, is_isomorphism, is_numbering,
+  link, links, meanings, moved, moved_links, moved_meanings, origin, origin_undoes, undoing,
 }
 import ./specs/meaning {
-  Meaning, carried, meaning, means_the_same, renumbered, renumbering_keeps_meaning,
+  Meaning, meaning, means_the_same, renumbered, renumbered_meaning, renumbering_keeps_meaning,
   same_exactly_if_least_is,
 }
+import ./specs/sorting { are_edges_sorted, are_least, are_relations_sorted }
 
 // Graphs that aren't isomorphic never share a form. It's stated for Int colours.
 pub fn equal_forms_are_isomorphic(a: Graph<Int, Int>, b: Graph<Int, Int>) -> ProofOnly<Bool> {
@@ -89,7 +89,11 @@ pub fn order_and_spelling_are_ignored(
   proof {
     meanings_move(a.relations, images)
     meanings_move(b.relations, images)
-    permutation_map(meanings(a.relations), meanings(b.relations), what => carried(what, images))
+    permutation_map(
+      meanings(a.relations),
+      meanings(b.relations),
+      what => renumbered_meaning(what, images),
+    )
   }
 
   proof only_one_image(a, images, of_a, of_b)
@@ -176,9 +180,9 @@ pub fn a_mirrored_form_is_sorted(graph: Graph<Int, Int>) -> ProofOnly<Bool> {
 
   found = graph.canonicalise().form.mirrored().graph
   proof_only(
-    is_in_order(found.edges, (a, b) => a < b)
+    are_edges_sorted(found.edges, (a, b) => a < b)
       and are_least(found.relations)
-      and are_in_order(found.relations, (a, b) => a < b)
+      and are_relations_sorted(found.relations, (a, b) => a < b)
   )
 }
 
@@ -296,10 +300,10 @@ proof fn only_one_image(
   a: Graph<Int, Int>,
   b: Graph<Int, Int>,
 ) {
-  require is_isomorphism(graph, images, a), is_in_order(a.edges, (x, y) => x < y)
-  require is_isomorphism(graph, images, b), is_in_order(b.edges, (x, y) => x < y)
-  require are_least(a.relations), are_in_order(a.relations, (x, y) => x < y)
-  require are_least(b.relations), are_in_order(b.relations, (x, y) => x < y)
+  require is_isomorphism(graph, images, a), are_edges_sorted(a.edges, (x, y) => x < y)
+  require is_isomorphism(graph, images, b), are_edges_sorted(b.edges, (x, y) => x < y)
+  require are_least(a.relations), are_relations_sorted(a.relations, (x, y) => x < y)
+  require are_least(b.relations), are_relations_sorted(b.relations, (x, y) => x < y)
   claim a == b
 
   only_one_listing(a.relations, b.relations)
@@ -314,8 +318,8 @@ proof fn only_one_image(
 }
 
 proof fn only_one_listing(a: [Relation<Int>], b: [Relation<Int>]) {
-  require are_least(a), are_in_order(a, (x, y) => x < y)
-  require are_least(b), are_in_order(b, (x, y) => x < y)
+  require are_least(a), are_relations_sorted(a, (x, y) => x < y)
+  require are_least(b), are_relations_sorted(b, (x, y) => x < y)
   require is_permutation(meanings(a), meanings(b))
   claim a == b
 
@@ -327,10 +331,11 @@ proof fn only_one_listing(a: [Relation<Int>], b: [Relation<Int>]) {
 }
 
 proof fn meanings_move(relations: [Relation<Int>], images: [Int]) {
-  claim meanings(relations).map(what => carried(what, images)) == moved_meanings(relations, images)
+  claim meanings(relations).map(what => renumbered_meaning(what, images))
+    == moved_meanings(relations, images)
 
   prove every i, relation in relations {
-    carried(meanings(relations)[i], images) == moved_meanings(relations, images)[i]
+    renumbered_meaning(meanings(relations)[i], images) == moved_meanings(relations, images)[i]
   } by {
     renumbering_keeps_meaning(relation.kind(), relation.nodes, images)
   }
@@ -378,22 +383,22 @@ proof fn relations_through_shared_form(
   (r, back) = (there_and_back(p, q), undoing(q))
   (from_a, from_b) = (moved_meanings(a.relations, p), moved_meanings(b.relations, q))
   permutation_transitive(from_b, meanings(form.relations), from_a)
-  permutation_map(from_b, from_a, what => carried(what, back))
+  permutation_map(from_b, from_a, what => renumbered_meaning(what, back))
   prove every i, relation in b.relations {
-    carried(from_b[i], back) == meanings(b.relations)[i]
+    renumbered_meaning(from_b[i], back) == meanings(b.relations)[i]
   } by {
     carrying_back(relation.kind(), relation.nodes, q)
   }
 
   prove every i, relation in a.relations {
-    carried(from_a[i], back) == moved_meanings(a.relations, r)[i]
+    renumbered_meaning(from_a[i], back) == moved_meanings(a.relations, r)[i]
   } by {
     renumbering_keeps_meaning(relation.kind(), renumbered(relation.nodes, p), back)
     prove renumbered(renumbered(relation.nodes, p), back) == renumbered(relation.nodes, r)
   }
 
-  prove from_b.map(what => carried(what, back)) == meanings(b.relations)
-  prove from_a.map(what => carried(what, back)) == moved_meanings(a.relations, r)
+  prove from_b.map(what => renumbered_meaning(what, back)) == meanings(b.relations)
+  prove from_a.map(what => renumbered_meaning(what, back)) == moved_meanings(a.relations, r)
 }
 
 spec fn undone(is_directed: Bool, images: [Int], edge: Edge<Int>) -> Edge<Int> {

@@ -18,10 +18,10 @@ pub spec fn keeps_rows(images: [Int], node_ranks: [u32], ends: Ends) -> Bool {
 
 pub spec fn keeps_row(node: Int, image: Int, images: [Int], node_ranks: [u32], ends: Ends) -> Bool {
   node_ranks.get(image) == node_ranks.get(node)
-    and is_permutation(ends.row(image), carried(ends.row(node), images))
+    and is_permutation(ends.row(image), renumbered_arcs(ends.row(node), images))
 }
 
-pub spec fn carried(arcs: [Arc], images: [Int]) -> [Arc] {
+pub spec fn renumbered_arcs(arcs: [Arc], images: [Int]) -> [Arc] {
   arcs.map(arc => Arc { ..arc, target: u32.of(images.get(arc.target) else 0) else 0 })
 }
 
@@ -166,13 +166,13 @@ inline fn is_carried_onto(
   wide: ProofOnly<List<Int>>,
 ) -> Bool {
   proved require wide.size == images.size, every node, image in images { image == wide[node] }
-  claim if result { is_permutation(to, carried(from, wide)) }
+  claim if result { is_permutation(to, renumbered_arcs(from, wide)) }
 
   if from.size != to.size { return false }
   for place, arc in reverse to { places[arc.target] = u32(place) }
   for i, arc in from {
     invariant every other: Arc {
-      carried(from[..i], wide).count_of(other)
+      renumbered_arcs(from[..i], wide).count_of(other)
         <= to[..min(Int(places.get(other.target) else 0), to.size)].count_of(other)
     }
 
@@ -182,6 +182,6 @@ inline fn is_carried_onto(
     places[image.target] = place + 1
   }
 
-  proof fills(carried(from, wide), to)
+  proof fills(renumbered_arcs(from, wide), to)
   true
 }

@@ -16,7 +16,11 @@ pub fn Ends.at(self, node: Int) -> [Arc] {
 
 // What `at` returns, for claims. It's empty where `at` would panic.
 pub spec fn Ends.row(self, node: Int) -> [Arc] {
-  if 0 <= node < @starts.size - 1 { between(@arcs, @starts[node], @starts[node + 1]) } else { [] }
+  if 0 <= node < @starts.size - 1 {
+    arcs_in_range(@arcs, @starts[node], @starts[node + 1])
+  } else {
+    []
+  }
 }
 
 // Whether each node's row has its ends of these edges, and nothing else.
@@ -92,7 +96,7 @@ fn unsorted(is_directed: Bool, size: Size, edges: [RankedEdge]) -> Ends {
     invariant every node in 0..size + 1 { starts[node] == limits[node] - degree(edges[..i], node) }
     invariant every node in 0..size {
       every arc: Arc {
-        between(arcs, starts[node], limits[node]).count_of(arc)
+        arcs_in_range(arcs, starts[node], limits[node]).count_of(arc)
           == ends_like(is_directed, edges[..i], node, arc)
       }
     }
@@ -172,8 +176,8 @@ inline fn prepend(
   claim arcs.size == old arcs.size
   claim every row in 0..starts.size {
     every arc: Arc {
-      between(arcs, starts[row], limits[row]).count_of(arc)
-        == between(old arcs, (old starts)[row], limits[row]).count_of(arc)
+      arcs_in_range(arcs, starts[row], limits[row]).count_of(arc)
+        == arcs_in_range(old arcs, (old starts)[row], limits[row]).count_of(arc)
           + Int(row == node and arc == new)
     }
   }
@@ -183,7 +187,7 @@ inline fn prepend(
 }
 
 // The items `from..to`, as far as there are any.
-spec fn between(arcs: [Arc], from: Int, to: Int) -> [Arc] {
+spec fn arcs_in_range(arcs: [Arc], from: Int, to: Int) -> [Arc] {
   end = min(to, arcs.size)
   if 0 <= from <= end { arcs[from..end] } else { [] }
 }

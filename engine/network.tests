@@ -10,7 +10,7 @@ fn kind(network: Network, from: Int, to: Int) -> u32? {
 }
 
 // The colours of the edges from one node to another, and of those that come back.
-fn between(
+fn colours_joining(
   is_directed: Bool,
   triples: [(Small, Small, Small)],
   from: Int,
@@ -30,10 +30,12 @@ test "two pairs have the same kind exactly when the same edges join them" (
   for (a, b) in pairs {
     expect kind(network, a, a) is none
     expect (classes[a] == classes[b])
-      == (between(is_directed, triples, a, a) == between(is_directed, triples, b, b))
+      == (colours_joining(is_directed, triples, a, a)
+        == colours_joining(is_directed, triples, b, b))
     for (c, d) in pairs {
       expect (kind(network, a, b) == kind(network, c, d))
-        == (between(is_directed, triples, a, b) == between(is_directed, triples, c, d))
+        == (colours_joining(is_directed, triples, a, b)
+          == colours_joining(is_directed, triples, c, d))
     }
   }
 }

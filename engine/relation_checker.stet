@@ -4,10 +4,10 @@
 import ../lemmas/counting { counts_match, kept_counts_permute }
 import ../specs/isomorphism { is_numbering }
 import ../specs/meaning {
-  ascending, carried, fits, least_list, renumbered, same_exactly_if_least_is,
+  ascending, fits, least_list, renumbered, renumbered_meaning, same_exactly_if_least_is,
 }
 import ./budget { Budget }
-import ./relations { RankedRelation, Tally, are_tidy, is_tally, meaning_of }
+import ./relations { RankedRelation, Tally, fit_and_are_least, is_tally, meaning_of }
 import ./spelling
 import ./symmetry { Move, Symmetry }
 
@@ -22,7 +22,8 @@ pub spec fn keeps_count(
   relations: [RankedRelation],
 ) -> Bool {
   all = relations.map(other => meaning_of(other))
-  all.count_of(carried(meaning_of(relation), images)) == all.count_of(meaning_of(relation))
+  all.count_of(renumbered_meaning(meaning_of(relation), images))
+    == all.count_of(meaning_of(relation))
 }
 
 // A relation that has a moved node may be searched for both the node and its image.
@@ -36,7 +37,7 @@ pub fn confirm(
   tally: Tally,
   edit budget: Budget,
 ) {
-  proved require are_tidy(relations, size), is_tally(tally, relations)
+  proved require fit_and_are_least(relations, size), is_tally(tally, relations)
   proved require every generator in generators { is_numbering(generator.images(size), size) }
   claim budget.limit == old budget.limit
   claim if succeeds {
@@ -59,7 +60,7 @@ fn confirm_one(
 ) {
   spec size = holders.size
   spec images = generator.images(size)
-  proved require are_tidy(relations, size), is_tally(tally, relations)
+  proved require fit_and_are_least(relations, size), is_tally(tally, relations)
   proved require are_holders(holders, relations, relations.size), is_numbering(images, size)
   claim budget.limit == old budget.limit
   claim if succeeds { keeps_relations(images, relations) }
@@ -146,7 +147,8 @@ spec fn disturbs(move: Move, relation: RankedRelation) -> Bool {
 // The indexes of the relations that a symmetry may change. Rewriting a large set for each of the
 // generators that only move nodes inside it would take quadratic time.
 fn disturbed_by(symmetry: Symmetry, relations: [RankedRelation], holders: [List<Int>]) -> Set<Int> {
-  proved require are_tidy(relations, holders.size), are_holders(holders, relations, relations.size)
+  proved require fit_and_are_least(relations, holders.size),
+    are_holders(holders, relations, relations.size)
   claim every index, relation in relations {
     result.has(index) or every move in symmetry.moves { not disturbs(move, relation) }
   }
@@ -187,7 +189,7 @@ proof fn undisturbed_stays(symmetry: Symmetry, size: Int, relation: RankedRelati
   require is_numbering(symmetry.images(size), size), fits(relation.kind, relation.nodes, size)
   require relation.nodes == least_list(relation.kind, relation.nodes)
   require every move in symmetry.moves { not disturbs(move, relation) }
-  claim carried(meaning_of(relation), symmetry.images(size)) == meaning_of(relation)
+  claim renumbered_meaning(meaning_of(relation), symmetry.images(size)) == meaning_of(relation)
 
   (nodes, moved) = (relation.nodes, renumbered(relation.nodes, symmetry.images(size)))
   prove every i in 0..nodes.size { moved[i] == symmetry.destination(nodes[i]) }

@@ -8,7 +8,7 @@ import ./spelling { Kind }
 pub data RankedRelation { kind: Kind, nodes: List<Int>, rank: u32 }
 
 // Whether they're all relations of a graph of this size, and are written as their least lists.
-pub spec fn are_tidy(relations: [RankedRelation], size: Int) -> Bool {
+pub spec fn fit_and_are_least(relations: [RankedRelation], size: Int) -> Bool {
   every relation in relations {
     fits(relation.kind, relation.nodes, size)
       and relation.nodes == least_list(relation.kind, relation.nodes)

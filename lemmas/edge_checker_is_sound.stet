@@ -1,7 +1,7 @@
 // Why a permutation that the checker accepts is a symmetry of the caller's own graph. The checker
 // sees ranks and rows of arcs, and this carries its verdict back to colours and edges.
 
-import ../engine/checker { carried, keeps_row, keeps_rows }
+import ../engine/checker { keeps_row, keeps_rows, renumbered_arcs }
 import ../engine/ends { Ends, are_within, ends_like }
 import ../engine/network { Arc, RankedEdge }
 import ../graphform { Edge, Graph }
@@ -11,7 +11,7 @@ import ../specs/isomorphism {
 }
 
 // Whether these are the graph's nodes and edges, and only equal colours share a rank.
-pub spec fn is_ranking<N: Owned + Copy, E: Owned + Copy>(
+pub spec fn stand_for_nodes_and_edges<N: Owned + Copy, E: Owned + Copy>(
   graph: Graph<N, E>,
   nodes: [u32],
   edges: [RankedEdge],
@@ -42,7 +42,8 @@ pub proof fn kept_rows_make_a_symmetry<N: Owned + Copy, E: Owned + Copy>(
   ends: Ends,
   images: [Int],
 ) {
-  require is_ranking(graph, nodes, edges), ends.holds(graph.is_directed, nodes.size, edges)
+  require stand_for_nodes_and_edges(graph, nodes, edges),
+    ends.holds(graph.is_directed, nodes.size, edges)
   require is_numbering(images, nodes.size), keeps_rows(images, nodes, ends)
   require is_permutation(meanings(graph.relations), moved_meanings(graph.relations, images))
   claim is_isomorphism(graph, images, graph)
@@ -217,14 +218,14 @@ proof fn ends_are_kept(
   (row, image) = (ends.row(node), Arc { ..arc, target: u32(images[arc.target]) })
   prove every other in row { other.target < nodes.size } by { count_of_positive(row, other) }
 
-  count_carried(row, images, arc)
+  count_renumbered_arcs(row, images, arc)
 }
 
-proof fn count_carried(row: [Arc], images: [Int], arc: Arc) {
+proof fn count_renumbered_arcs(row: [Arc], images: [Int], arc: Arc) {
   require is_numbering(images, images.size),
     images.size <= network.max_size,
     arc.target < images.size
   require every other in row { other.target < images.size }
-  claim carried(row, images).count_of(Arc { ..arc, target: u32(images[arc.target]) })
+  claim renumbered_arcs(row, images).count_of(Arc { ..arc, target: u32(images[arc.target]) })
     == row.count_of(arc)
 }

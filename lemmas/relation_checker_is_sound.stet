@@ -2,19 +2,19 @@
 // checker sees ranks and counts, and this carries its verdict back to colours.
 
 import ../engine/relation_checker { keeps_relations }
-import ../engine/relations { RankedRelation, are_tidy, meaning_of }
+import ../engine/relations { RankedRelation, fit_and_are_least, meaning_of }
 import ../engine/spelling { Kind }
 import ../graphform { Relation }
 import ../specs/isomorphism {
   is_numbering, meanings, moved_meanings, origin, origin_undoes, undoing,
 }
 import ../specs/meaning {
-  Meaning, carried, fits, least_list, renumbered, renumbering_keeps_meaning,
+  Meaning, fits, least_list, renumbered, renumbered_meaning, renumbering_keeps_meaning,
 }
 import ./counting { kept_counts_permute }
 
 // Whether these are the same relations, and only equal colours share a rank.
-pub spec fn ranks_relations<E: Owned + Copy>(
+pub spec fn stand_for_relations<E: Owned + Copy>(
   ranked: [RankedRelation],
   relations: [Relation<E>],
 ) -> Bool {
@@ -35,13 +35,15 @@ pub proof fn kept_counts_keep_relations<E: Owned + Copy>(
   ranked: [RankedRelation],
   images: [Int],
 ) {
-  require ranks_relations(ranked, relations), are_tidy(ranked, images.size)
+  require stand_for_relations(ranked, relations), fit_and_are_least(ranked, images.size)
   require is_numbering(images, images.size), images.size <= 1 << 56, keeps_relations(images, ranked)
   claim is_permutation(meanings(relations), moved_meanings(relations, images))
 
   before = ranked.map(other => meaning_of(other))
-  after = before.map(what => carried(what, images))
-  prove every i in 0..ranked.size { carried(after[i], undoing(images)) == before[i] } by {
+  after = before.map(what => renumbered_meaning(what, images))
+  prove every i in 0..ranked.size {
+    renumbered_meaning(after[i], undoing(images)) == before[i]
+  } by {
     carrying_back(ranked[i].kind, ranked[i].nodes, images)
   }
 

@@ -231,6 +231,6 @@ pub spec fn meaning<C: Owned + Copy>(kind: Kind, nodes: [Int], colour: C) -> Mea
   Meaning { kind, nodes: least_list(kind, nodes), colour }
 }
 
-pub spec fn carried<C: Owned + Copy>(what: Meaning<C>, images: [Int]) -> Meaning<C> {
+pub spec fn renumbered_meaning<C: Owned + Copy>(what: Meaning<C>, images: [Int]) -> Meaning<C> {
   meaning(what.kind, renumbered(what.nodes, images), what.colour)
 }
