@@ -3,28 +3,22 @@
 pub module
 
 import ./engine/budget { Budget }
-import ./engine/checker
-import ./engine/colours { are_ranks, only_one_ranking, ranks }
-import ./engine/ends { Ends }
-import ./engine/helpers
-import ./engine/network { RankedEdge }
-import ./engine/partition { Partition }
-import ./engine/relation_checker
-import ./engine/relations { RankedRelation, fit_and_are_least, tally }
-import ./engine/solver
+import ./engine/checked_solver
+import ./engine/colours { only_one_ranking }
+import ./engine/network
+import ./engine/ranking { ColourRanks, colour_ranks }
 import ./engine/spelling
 import ./engine/symmetry { are_orbits }
-import ./lemmas/edge_checker_is_sound { kept_rows_make_a_symmetry, stand_for_nodes_and_edges }
 import ./lemmas/mirroring_keeps_isomorphism { no_hand_is_its_own_mirror }
-import ./lemmas/relation_checker_is_sound { kept_counts_keep_relations, stand_for_relations }
 import ./specs/isomorphism {
-  are_isomorphic, are_symmetries, are_total, edges_and_relations, has_no_hand, is_isomorphism,
-  is_mirror_image, is_numbering, links, meanings, moved_links, moved_meanings,
+  are_isomorphic, are_symmetries, has_no_hand, is_isomorphism, is_mirror_image, is_numbering, links,
+  meanings, moved_links, moved_meanings,
 }
 import ./specs/meaning { fits, least_fits, least_list, renumbered }
 import ./specs/sorting {
   are_edges_sorted, are_least, are_relations_sorted, orders_edge_colours, orders_relation_colours,
 }
+import ./specs/true_ranks { are_total, follow_orderings }
 
 pub data Edge<E: Owned> { from: Size, to: Size, colour: E }
 
@@ -320,7 +314,6 @@ pub type Form<N: Owned, E: Owned> {
 Graph is Ordered
 Edge is Ordered
 Relation is Ordered
-ColourRanks is Ordered
 Form is Ordered
 
 pub type Symmetry = symmetry.Symmetry
@@ -417,51 +410,34 @@ pub fn Graph.canonicalise_with<N: Owned + Copy + Equal, E: Owned + Copy + Equal>
   claim if succeeds { Budget.spend never failed }
   claim if fails :work_limit_exceeded(limit) { limit == work_limit and Budget.spend failed _ }
 
-  ranked = @ranked(node_before, edge_before)
-  ends = Ends.new(@is_directed, @colours.size, ranked.edges)
-  counts = tally(ranked.relations)
-  encoded = helpers.encode(ranked.nodes, ends, counts)
+  if checked_solver.is_too_large(self) { fail :too_large }
+  ranks = colour_ranks(self, node_before, edge_before)
   var budget = Budget.new(work_limit)
-  var partition = Partition.new(encoded.classes, helpers: encoded.classes.size - @colours.size)
-  solution = {
-    partition.refine(encoded.network, edit budget)
-    found = helpers.removed(solver.solve(encoded.network, partition, edit budget), @colours.size)
-    checker.confirm(found.generators, ranked.nodes, ends, edit budget)
-    relation_checker.confirm(found.generators, @colours.size, ranked.relations, counts, edit budget)
-    found
-  } catch _ {
+  solution = checked_solver.solve(self, ranks, edit budget) catch _ {
     fail :work_limit_exceeded(work_limit)
-  }
-
-  prove every generator in solution.generators {
-    is_isomorphism(self, generator.images(@colours.size), self)
-  } by {
-    kept_counts_keep_relations(@relations, ranked.relations, generator.images(@colours.size))
-    kept_rows_make_a_symmetry(
-      self,
-      ranked.nodes,
-      ranked.edges,
-      ends,
-      generator.images(@colours.size),
-    )
   }
 
   relabelling = inverse(solution.order.map(node => Int(node))) else panic("an order lost a node")
   graph = @relabelled_with(relabelling, edge_before) catch _ { panic("an order lost a node") }
   orbits = symmetry.orbits_of(solution.generators, @colours.size)
-  colour_ranks = if graph.has_hand() {
-    graph.colour_ranks(node_before, edge_before)
+  form = new_form(graph, node_before, edge_before)
+  Canonical { form, relabelling, generators: solution.generators, orbits, work: budget.spent }
+}
+
+// The graph has to be in its canonical numbering. It's ranked afresh, since the ranks that the
+// search used are listed in the caller's order, and would make equal forms differ.
+fn new_form<N: Owned + Copy + Equal, E: Owned + Copy + Equal>(
+  take graph: Graph<N, E>,
+  node_before: fn(N, N) -> Bool,
+  edge_before: fn(E, E) -> Bool,
+) -> Form<N, E> fails Problem {
+  ranks = if graph.has_hand() {
+    colour_ranks(graph, node_before, edge_before)
   } else {
     ColourRanks {}
   }
 
-  Canonical {
-    form: Form { graph, colour_ranks },
-    relabelling,
-    generators: solution.generators,
-    orbits,
-    work: budget.spent,
-  }
+  Form { graph, colour_ranks: ranks }
 }
 
 // Returns the form of the mirror image, for a form that `canonicalise` made. It searches again.
@@ -502,7 +478,7 @@ pub fn Form.mirrored_with<N: Owned + Copy + Equal, E: Owned + Copy + Equal>(
 
   proof if has_no_hand(@graph) { no_hand_is_its_own_mirror(@graph, @graph.mirrored()) }
   if not @graph.has_hand() { return self }
-  given = @graph.colour_ranks(node_before, edge_before)
+  given = colour_ranks(@graph, node_before, edge_before)
   proof only_one_ranking(given.nodes, @colour_ranks.nodes)
   proof only_one_ranking(given.edges, @colour_ranks.edges)
   if given != @colour_ranks { fail :different_orderings }
@@ -515,95 +491,7 @@ spec fn Form.suits<N: Owned + Copy, E: Owned + Copy>(
   node_before: fn(N, N) -> Bool,
   edge_before: fn(E, E) -> Bool,
 ) -> Bool {
-  has_no_hand(@graph)
-    or (are_ranks(@colour_ranks.nodes, @graph.colours, node_before)
-      and are_ranks(
-        @colour_ranks.edges,
-        edges_and_relations(@graph),
-        (a, b) => edge_before(a.colour, b.colour),
-      ))
+  has_no_hand(@graph) or follow_orderings(@colour_ranks, @graph, node_before, edge_before)
 }
 
 fn Graph.has_hand(self) -> Bool { @relations.any(relation => relation.kind() is :handed) }
-
-// The rank of each node's colour, and of each edge's and then each relation's. Two orderings give a
-// graph the same ranks exactly when they agree on its colours.
-type ColourRanks { nodes: List<u32> = [], edges: List<u32> = [] }
-
-fn Graph.colour_ranks<N: Owned + Copy + Equal, E: Owned + Copy + Equal>(
-  self,
-  node_before: fn(N, N) -> Bool,
-  edge_before: fn(E, E) -> Bool,
-) -> ColourRanks fails Problem {
-  claim if succeeds and are_total(self, node_before, edge_before) {
-    are_ranks(result.nodes, @colours, node_before)
-      and are_ranks(
-        result.edges,
-        edges_and_relations(self),
-        (a, b) => edge_before(a.colour, b.colour),
-      )
-  }
-
-  nodes = ranks(@colours, (a, b) => a == b, node_before) else fail :unordered_node_colours
-  edges = @edge_ranks(edge_before) else fail :unordered_edge_colours
-  ColourRanks { nodes, edges }
-}
-
-// A graph whose colours have been replaced by their ranks.
-type Ranked { nodes: List<u32>, edges: List<RankedEdge>, relations: List<RankedRelation> }
-
-fn Graph.ranked<N: Owned + Copy + Equal, E: Owned + Copy + Equal>(
-  self,
-  node_before: fn(N, N) -> Bool,
-  edge_before: fn(E, E) -> Bool,
-) -> Ranked fails Problem {
-  claim if succeeds { stand_for_nodes_and_edges(self, result.nodes, result.edges) }
-  claim if succeeds { stand_for_relations(result.relations, @relations) }
-  claim if succeeds { fit_and_are_least(result.relations, @colours.size) }
-
-  if @is_too_large() { fail :too_large }
-
-  // Calling `colour_ranks` here would stop the proofs in a program whose colours are floats.
-  node_ranks = ranks(@colours, (a, b) => a == b, node_before) else fail :unordered_node_colours
-  edge_ranks = @edge_ranks(edge_before) else fail :unordered_edge_colours
-  edges = List.filled_by(@edges.size, i => RankedEdge {
-    from: u32(@edges[i].from),
-    to: u32(@edges[i].to),
-    rank: edge_ranks[i],
-  })
-
-  relations = List.filled_by(@relations.size, i => RankedRelation {
-    kind: @relations[i].kind(),
-    nodes: spelling.least(@relations[i].kind(), @relations[i].nodes),
-    rank: edge_ranks[@edges.size + i],
-  })
-
-  prove every i, relation in @relations {
-    fits(relation.kind(), relations[i].nodes, @colours.size)
-      and relations[i].nodes == least_list(relation.kind(), relations[i].nodes)
-  } by {
-    least_fits(relation.kind(), relation.nodes, @colours.size)
-  }
-
-  Ranked { nodes: node_ranks, edges, relations }
-}
-
-fn Graph.is_too_large(self) -> Bool {
-  nodes = @relations.sum(relation => helpers.extra_nodes(relation.kind(), relation.nodes.size))
-  edges = @relations.sum(relation => helpers.extra_edges(relation.kind(), relation.nodes.size))
-  max(@colours.size + nodes, @edges.size + edges) > network.max_size
-}
-
-// Ranks the colours of the edges and then of the relations, taking both together.
-fn Graph.edge_ranks<N: Owned, E: Owned + Copy + Equal>(
-  self,
-  before: fn(E, E) -> Bool,
-) -> List<u32>? {
-  // This spares a graph without relations from copying its colours.
-  if @relations.is_empty() {
-    return ranks(@edges, (a, b) => a.colour == b.colour, (a, b) => before(a.colour, b.colour))
-  }
-
-  all = @edges.map(edge => edge.colour) + @relations.map(relation => relation.colour)
-  ranks(all, (a, b) => a == b, before)
-}

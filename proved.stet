@@ -5,14 +5,15 @@ import ./graphform { Edge, Form, Graph, Relation, Symmetry }
 import ./lemmas/mirroring_keeps_isomorphism { mirroring_keeps_isomorphism }
 import ./lemmas/relation_checker_is_sound { carrying_back }
 import ./specs/isomorphism {
-  are_isomorphic, are_symmetries, edges_and_relations, has_no_hand, is_isomorphism, is_numbering,
-  link, links, meanings, moved, moved_links, moved_meanings, origin, origin_undoes, undoing,
+  are_isomorphic, are_symmetries, has_no_hand, is_isomorphism, is_numbering, link, links, meanings,
+  moved, moved_links, moved_meanings, origin, origin_undoes, undoing,
 }
 import ./specs/meaning {
   Meaning, meaning, means_the_same, renumbered, renumbered_meaning, renumbering_keeps_meaning,
   same_exactly_if_least_is,
 }
 import ./specs/sorting { are_edges_sorted, are_least, are_relations_sorted }
+import ./specs/true_ranks { edges_and_relations }
 
 // Graphs that aren't isomorphic never share a form. It's stated for Int colours.
 pub fn equal_forms_are_isomorphic(a: Graph<Int, Int>, b: Graph<Int, Int>) -> ProofOnly<Bool> {

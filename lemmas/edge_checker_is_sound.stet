@@ -9,31 +9,7 @@ import ../specs/isomorphism {
   is_isomorphism, is_numbering, link, links, meanings, moved, moved_links, moved_meanings, origin,
   origin_undoes,
 }
-
-// Whether these are the graph's nodes and edges, and only equal colours share a rank.
-pub spec fn stand_for_nodes_and_edges<N: Owned + Copy, E: Owned + Copy>(
-  graph: Graph<N, E>,
-  nodes: [u32],
-  edges: [RankedEdge],
-) -> Bool {
-  nodes.size == graph.colours.size <= network.max_size
-    and edges.size == graph.edges.size
-    and (every i, edge in edges {
-      edge.from == graph.edges[i].from
-        and edge.to == graph.edges[i].to
-        and edge.rank < network.max_size
-    })
-    and (every i in 0..nodes.size {
-      every j in 0..nodes.size {
-        nodes[i] != nodes[j] or identical(graph.colours[i], graph.colours[j])
-      }
-    })
-    and every i in 0..edges.size {
-      every j in 0..edges.size {
-        edges[i].rank != edges[j].rank or identical(graph.edges[i].colour, graph.edges[j].colour)
-      }
-    }
-}
+import ../specs/true_ranks { stand_for_nodes_and_edges }
 
 pub proof fn kept_rows_make_a_symmetry<N: Owned + Copy, E: Owned + Copy>(
   graph: Graph<N, E>,

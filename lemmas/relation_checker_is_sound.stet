@@ -11,24 +11,8 @@ import ../specs/isomorphism {
 import ../specs/meaning {
   Meaning, fits, least_list, renumbered, renumbered_meaning, renumbering_keeps_meaning,
 }
+import ../specs/true_ranks { stand_for_relations }
 import ./counting { kept_counts_permute }
-
-// Whether these are the same relations, and only equal colours share a rank.
-pub spec fn stand_for_relations<E: Owned + Copy>(
-  ranked: [RankedRelation],
-  relations: [Relation<E>],
-) -> Bool {
-  ranked.size == relations.size
-    and (every i, relation in relations {
-      ranked[i].kind == relation.kind()
-        and ranked[i].nodes == least_list(relation.kind(), relation.nodes)
-    })
-    and every i in 0..ranked.size {
-      every j in 0..ranked.size {
-        ranked[i].rank != ranked[j].rank or identical(relations[i].colour, relations[j].colour)
-      }
-    }
-}
 
 pub proof fn kept_counts_keep_relations<E: Owned + Copy>(
   relations: [Relation<E>],

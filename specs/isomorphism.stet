@@ -1,7 +1,6 @@
 // What it means for a renumbering to carry one graph onto another. The package's claims are written
 // in these terms. Nothing here is compiled, and it shares no code with what it judges.
 
-import ../engine/colours { is_total }
 import ../graphform { Edge, Graph, Relation, Symmetry }
 import ./meaning { Meaning, least_list, meaning, reflected, renumbered }
 
@@ -101,26 +100,6 @@ pub spec fn are_isomorphic<N: Owned + Copy, E: Owned + Copy>(
   b: Graph<N, E>,
 ) -> Bool {
   any images: List<Int> { is_isomorphism(a, images, b) }
-}
-
-// The edges, and then a stand-in edge with each relation's colour. The prover can't make a list of
-// just the colours if they're `()`.
-pub spec fn edges_and_relations<N: Owned, E: Owned + Copy>(graph: Graph<N, E>) -> [Edge<E>] {
-  graph.edges + graph.relations.map(relation => Edge { from: 0, to: 0, colour: relation.colour })
-}
-
-// Whether both orderings are total on the colours that the graph has.
-pub spec fn are_total<N: Owned + Equal, E: Owned + Copy + Equal>(
-  graph: Graph<N, E>,
-  node_before: fn(N, N) -> Bool,
-  edge_before: fn(E, E) -> Bool,
-) -> Bool {
-  is_total(graph.colours, (a, b) => a == b, node_before)
-    and is_total(
-      edges_and_relations(graph),
-      (a, b) => a.colour == b.colour,
-      (a, b) => edge_before(a.colour, b.colour),
-    )
 }
 
 // The node that `images` carries to this one.
