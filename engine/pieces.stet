@@ -22,15 +22,19 @@ pub fn Pieces.network_of(self, piece: Size) -> Network {
   @rows.rows(@starts[piece], @starts[piece + 1])
 }
 
-// The piece that a search at this depth should go on in, if there is one. It has more nodes than
-// all the others together, or else it's over twice as large as any other, and too large to solve
-// again for each level above.
+// The piece that a search at this depth should go on in, if there is one. Otherwise every piece is
+// solved again at each leaf, which only pays if they're all much smaller than the network.
 pub fn Pieces.main_piece(self, depth: Size) -> Size? {
   sizes = List.filled_by(@size(), piece => @nodes_of(piece).size)
   piece = try sizes.find_max_by(size => size)
+  has_most_nodes = 2 * sizes[piece] > @nodes.size
+  if has_most_nodes { return piece }
+
+  // A smaller one has to be over twice as large as any other, and too large to solve again for each
+  // level above.
   is_unrivalled = sizes.count(size => 2 * size >= sizes[piece]) == 1
-  repeats = if is_unrivalled { max(depth, 2) } else { 2 }
-  if repeats * sizes[piece] > @nodes.size { piece } else { none }
+  is_costly = depth * sizes[piece] > @nodes.size
+  if is_unrivalled and is_costly { piece } else { none }
 }
 
 pub fn split_all(network: Network, partition: Partition, edit budget: Budget) -> Pieces {

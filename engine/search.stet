@@ -92,7 +92,7 @@ pub fn solve(
   Solution { order: best.order, generators: search.generators }
 }
 
-// Opens a level at the end of the path, unless that's a leaf.
+// Goes on from the end of the path, either to a leaf or to a new level.
 // allow(may-not-terminate): it only recurses on pieces of at most half the network.
 fn Search.visit(edit self, network: Network, edit budget: Budget) {
   claim if succeeds { Budget.spend never failed }
@@ -102,34 +102,45 @@ fn Search.visit(edit self, network: Network, edit budget: Budget) {
     return
   }
 
-  // Looking for pieces costs as much as a leaf, so it waits for a depth that's a power of two, for
-  // the focus to be settled, or for a node that split no cell but its own, and so had come loose.
-  depth = @levels.size
-  all = if @next_cell(@levels[depth - 1], edit budget) is some(cell) {
-    is_due = (depth & (depth - 1)) == 0 or @partition.mark() == @levels[depth - 1].mark + 1
-    divided = if is_due { pieces.split_if_divided(network, @partition, edit budget) } else { none }
-    divided else {
-      @open_level(cell, @levels[depth - 1].focus)
-      return
-    }
-  } else {
-    pieces.split_all(network, @partition, edit budget)
-  }
-
-  // The pieces are solved again at each leaf, so that only pays if they're all much smaller.
-  piece = all.main_piece(depth) else {
-    @visit_leaf(network, solver.solve_pieces(all, @partition, edit budget), edit budget)
+  cell = @next_cell(@deepest(), edit budget) else {
+    // The focus is settled, so the next one has to come from the pieces.
+    @visit_pieces(network, pieces.split_all(network, @partition, edit budget), edit budget)
     return
   }
 
-  @partition.separate(all.nodes_of(piece))
-  @focus_on(@targets_in(all, piece, edit budget), edit budget)
+  if @should_look_for_pieces()
+      and pieces.split_if_divided(network, @partition, edit budget) is some(all) {
+    @visit_pieces(network, all, edit budget)
+  } else {
+    @open_level(cell, @deepest().focus)
+  }
+}
+
+fn Search.deepest(self) -> read Level { @levels[@levels.size - 1] }
+
+// Looking costs as much as a leaf. So it waits for a depth that's a power of two, or for a node
+// that split no cell but its own, and so had come loose.
+fn Search.should_look_for_pieces(self) -> Bool {
+  depth = @levels.size
+  (depth & (depth - 1)) == 0 or @partition.mark() == @deepest().mark + 1
+}
+
+// Goes on in the main piece if there is one, and otherwise ends the path by solving every piece.
+fn Search.visit_pieces(edit self, network: Network, all: Pieces, edit budget: Budget) {
+  claim if succeeds { Budget.spend never failed }
+
+  if all.main_piece(depth: @levels.size) is some(piece) {
+    @partition.separate(all.nodes_of(piece))
+    @focus_on(@targets_in(all, piece, edit budget), edit budget)
+  } else {
+    @visit_leaf(network, solver.solve_pieces(all, @partition, edit budget), edit budget)
+  }
 }
 
 // A path that has begun on some hubs keeps to those, as long as any are left in the main piece.
 fn Search.targets_in(self, all: Pieces, piece: Size, edit budget: Budget) -> List<u32> {
   nodes = all.nodes_of(piece)
-  kept = nodes.filter(node => @levels[@levels.size - 1].focus.has_node[node])
+  kept = nodes.filter(node => @deepest().focus.has_node[node])
   if @partition.helpers_among(kept) < kept.size < nodes.size { return kept }
 
   (network, partition) = (all.network_of(piece), @partition.restricted(nodes))
