@@ -11,20 +11,28 @@ import ./partition { Partition }
 // With more hubs than one in this many nodes, the largest cell is the better place to search.
 const nodes_for_each_hub = 4
 
-// Both lists are whole cells, and which ones doesn't depend on the numbering.
+// Each list is the fewest of the most prominent nodes that will do. Both are whole cells, and which
+// ones doesn't depend on the numbering.
 pub data Hubs {
-  targets: List<u32>,   // The nodes that a search should single out. They aren't all helpers.
-  cut: List<u32> = [],  // Hubs that leave no piece over half the network, if there are such.
+  nodes: List<u32>,  // They leave no piece over half the network, or else a great many pieces.
+  cut: List<u32>?,   // They leave no piece over half the network.
 }
 
-// The network has to be in one piece, and the partition equitable. If there are no hubs, every node
-// is a target.
-pub fn find(network: Network, partition: Partition, edit budget: Budget) -> Hubs {
+// What's left of a network without its `count` most prominent nodes.
+type Removal { count: Size, piece_count: Int, largest_piece: Int }
+
+fn Removal.halves(self, size: Size) -> Bool { 2 * @largest_piece <= size }
+
+fn Removal.leaves_many_pieces(self) -> Bool { @piece_count > @count.pow(2) }
+
+// Returns none if there are no hubs. The network has to be in one piece, and the partition
+// equitable.
+pub fn find(network: Network, partition: Partition, edit budget: Budget) -> Hubs? {
   claim if succeeds { Budget.spend never failed }
 
   size = network.size()
   budget.spend(size)
-  if partition.has_even_cells() { return Hubs { targets: partition.order } }
+  if partition.has_even_cells() { return none }
 
   // A node stands out by having many arcs, and few others like it. The shift keeps the fraction.
   prominence = List.filled_by(size, node => {
@@ -33,31 +41,42 @@ pub fn find(network: Network, partition: Partition, edit budget: Budget) -> Hubs
 
   var nodes = copy partition.order
   nodes.sort_by_int(node => prominence[node])
-  common = prominence[nodes[size - 1 - size / nodes_for_each_hub]]
-  if common == prominence[nodes[size - 1]] { return Hubs { targets: partition.order } }
+  removals = possible_removals(network, nodes, prominence, edit budget)
+  fewest = try removals.last_where(removal => removal.halves(size) or removal.leaves_many_pieces())
+  halving = removals.last_where(removal => removal.halves(size))
+  Hubs {
+    nodes: nodes.last_items(fewest.count),
+    cut: halving.map(removal => nodes.last_items(removal.count).list()),
+  }
+}
 
-  // The hubs are the fewest nodes from the end that leave no piece over half the network, or else
-  // leave far more pieces than there are hubs.
-  var rest = Subnetwork { sizes: List.filled(size, 0) }, first_hub = size, first_cut = size
+// Each way to take a few nodes off the end of the list, from the most to the fewest. The list is in
+// order of prominence, and nodes that are equally prominent go or stay together.
+fn possible_removals(
+  network: Network,
+  nodes: [u32],
+  prominence: [Int],
+  edit budget: Budget,
+) -> List<Removal> {
+  size = nodes.size
+  common = prominence[nodes[size - 1 - size / nodes_for_each_hub]]
+  if common == prominence[nodes[size - 1]] { return [] }
+
+  var rest = Subnetwork { sizes: List.filled(size, 0) }, removals = List<Removal>()
   for place, node in nodes {
     if prominence[node] > common and prominence[node] > prominence[nodes[place - 1]] {
-      is_halved = 2 * rest.largest <= size
-      if is_halved { first_cut = place }
-      if is_halved or rest.piece_count > (size - place).pow(2) { first_hub = place }
+      removals.push(Removal {
+        count: size - place,
+        piece_count: rest.piece_count,
+        largest_piece: rest.largest,
+      })
     }
 
     budget.spend(1 + network.arcs_of(node).size)
     rest.add(network, node)
   }
 
-  Hubs { targets: targets_for(nodes[first_hub..], network, partition), cut: nodes[first_cut..] }
-}
-
-// A search can't single out helpers, so where all the hubs are those, their neighbours stand in.
-fn targets_for(hubs: [u32], network: Network, partition: Partition) -> List<u32> {
-  if partition.helpers_among(hubs) < hubs.size { return hubs }
-  neighbours = hubs.flat_map(hub => network.arcs_of(hub).map(arc => arc.target))
-  if partition.helpers_among(neighbours) < neighbours.size { neighbours } else { partition.order }
+  removals
 }
 
 // Some of a network's nodes, and the pieces that they form.

@@ -64,7 +64,10 @@ pub fn Partition.cell_size(self, cell: Int) -> Size { Int(@cells[cell].end) - ce
 
 pub fn Partition.members(self, cell: Int) -> [u32] { @order[cell..@cells[cell].end] }
 
-pub fn Partition.helpers_among(self, nodes: [u32]) -> Size {
+// This is also true of no nodes.
+pub fn Partition.are_all_helpers(self, nodes: [u32]) -> Bool { @helpers_among(nodes) == nodes.size }
+
+fn Partition.helpers_among(self, nodes: [u32]) -> Size {
   if @helpers_start == @order.size { return 0 }
   nodes.count(node => @cell_of(node) >= @helpers_start)
 }

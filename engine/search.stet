@@ -20,7 +20,7 @@
 
 import graph { UnionFind }
 import ./budget { Budget }
-import ./hubs
+import ./hubs { Hubs }
 import ./network { Network }
 import ./partition { Partition }
 import ./pieces { Pieces }
@@ -68,15 +68,16 @@ type Search {
   orbits: UnionFind = UnionFind.new(),
 }
 
-// The partition has to be equitable, and not yet discrete. The targets are from `hubs.find`.
+// The partition has to be equitable, and not yet discrete. The hubs are from `hubs.find`.
 pub fn solve(
   network: Network,
   take partition: Partition,
-  targets: [u32],
+  found: Hubs?,
   edit budget: Budget,
 ) -> Solution {
   claim if succeeds { Budget.spend never failed }
 
+  targets = targets_for(found, network, partition)
   var search = Search { partition, stabiliser: Stabiliser.new(network.size()) }
   search.focus_on(targets, edit budget)
   while not search.levels.is_empty() {
@@ -141,10 +142,21 @@ fn Search.visit_pieces(edit self, network: Network, all: Pieces, edit budget: Bu
 fn Search.targets_in(self, all: Pieces, piece: Size, edit budget: Budget) -> List<u32> {
   nodes = all.nodes_of(piece)
   kept = nodes.filter(node => @deepest().focus.has_node[node])
-  if @partition.helpers_among(kept) < kept.size < nodes.size { return kept }
+  if kept.size < nodes.size and not @partition.are_all_helpers(kept) { return kept }
 
   (network, partition) = (all.network_of(piece), @partition.restricted(nodes))
-  hubs.find(network, partition, edit budget).targets.map(index => nodes[index])
+  found = hubs.find(network, partition, edit budget)
+  targets_for(found, network, partition).map(index => nodes[index])
+}
+
+// The nodes to single out in a network that's in one piece. Those are its hubs, but helpers can't
+// be singled out, so where all the hubs are those, their neighbours stand in. Failing that, any
+// will do.
+fn targets_for(found: Hubs?, network: Network, partition: Partition) -> List<u32> {
+  hub_nodes = found?.nodes else return partition.order
+  if not partition.are_all_helpers(hub_nodes) { return hub_nodes }
+  neighbours = hub_nodes.flat_map(hub => network.arcs_of(hub).map(arc => arc.target))
+  if partition.are_all_helpers(neighbours) { partition.order } else { neighbours }
 }
 
 // Opens a level among some nodes of the main piece, which have cells of their own. Looking for them

@@ -68,11 +68,12 @@ fn solve_undivided(network: Network, take partition: Partition, edit budget: Bud
   claim if succeeds { Budget.spend never failed }
 
   found = hubs.find(network, partition, edit budget)
-  if without_look_alikes(network, partition, found.cut, edit budget) is some(finer) {
+  if found?.cut is some(cut)
+      and without_look_alikes(network, partition, cut, edit budget) is some(finer) {
     return solve(network, finer, edit budget)
   }
 
-  search.solve(network, partition, found.targets, edit budget)
+  search.solve(network, partition, found, edit budget)
 }
 
 // Refinement can't tell a rack with a cycle of six from one with two cycles of three, and a search
@@ -86,8 +87,6 @@ fn without_look_alikes(
   edit budget: Budget,
 ) -> Partition? {
   claim if succeeds { Budget.spend never failed }
-
-  if hub_nodes.is_empty() { return none }
 
   // Each hub gets a cell of its own, and so is in no piece. Helpers count as any other node here,
   // since without the hubs they can have symmetries of their own.
