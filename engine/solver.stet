@@ -20,8 +20,11 @@ pub data Solution { order: List<u32>, generators: List<Symmetry> = [] }
 // have the same shape exactly when a symmetry swaps them.
 type Shape = (List<u32>, List<u64>)
 
-// The partition has to be equitable. A piece only divides again if it shares its cells with others
-// that are at least half its size, or if it has look-alikes, so the recursion stays shallow.
+// A node that's alone in its cell is in no piece, so its arcs are ignored. The partition has to be
+// equitable without those arcs. If it's equitable with them too, ignoring them changes nothing.
+//
+// A piece only divides again if it shares its cells with others that are at least half its size, or
+// if it has look-alikes, so the recursion stays shallow.
 pub fn solve(network: Network, partition: Partition, edit budget: Budget) -> Solution {
   claim if succeeds { Budget.spend never failed }
 
@@ -88,24 +91,38 @@ fn without_look_alikes(
 ) -> Partition? {
   claim if succeeds { Budget.spend never failed }
 
-  // Each hub gets a cell of its own, and so is in no piece. Helpers count as any other node here,
-  // since without the hubs they can have symmetries of their own.
-  var classes = List.filled_by(network.size(), node => Int(partition.cell_of(node)) << 32)
-  for hub in hub_nodes { classes[hub] += hub }
-  solution = solve(network, Partition.new(classes), edit budget)
-
-  // An orbit's class is its last place in the canonical order, and the hubs keep their cells.
+  without_hubs = solve(network, with_hubs_set_aside(partition, hub_nodes), edit budget)
   budget.spend(network.size())
-  var orbits = UnionFind.new()
-  for generator in solution.generators { _ = symmetry.join_orbits(edit orbits, generator) }
-  for place, node in solution.order { classes[orbits.find(node)] = place }
-  for node in solution.order { classes[node] = classes[orbits.find(node)] }
-  for hub in hub_nodes { classes[hub] = partition.cell_of(hub) }
-
-  var finer = Partition.new(classes, helpers: network.size() - partition.helpers_start)
+  var finer = split_by_orbits(partition, without_hubs, hub_nodes)
   if finer.cell_count == partition.cell_count { return none }
   finer.refine(network, edit budget)
   finer
+}
+
+// Gives each hub a cell of its own, so that `solve` ignores it. The hubs were whole cells, so the
+// partition is still equitable without them.
+//
+// It mustn't be refined. That would tell nodes apart by which hub they're joined to, though a
+// symmetry may swap those hubs, and their order here depends on the numbering.
+fn with_hubs_set_aside(partition: Partition, hub_nodes: [u32]) -> Partition {
+  var classes = List.filled_by(partition.order.size, node => Int(partition.cell_of(node)) << 32)
+  for hub in hub_nodes { classes[hub] += hub }
+
+  // Helpers count as any other node, since without the hubs they can have symmetries of their own.
+  Partition.new(classes)
+}
+
+// Makes a cell of each of the solution's orbits, but leaves the hubs in the cells that they had.
+fn split_by_orbits(partition: Partition, solution: Solution, hub_nodes: [u32]) -> Partition {
+  size = partition.order.size
+  var orbits = UnionFind.new(), last_places = List.filled(size, 0)
+  for generator in solution.generators { _ = symmetry.join_orbits(edit orbits, generator) }
+  for place, node in solution.order { last_places[orbits.find(node)] = place }
+
+  // An orbit's last place in the canonical order is within its old cell, in any numbering.
+  var classes = List.filled_by(size, node => last_places[orbits.find(node)])
+  for hub in hub_nodes { classes[hub] = partition.cell_of(hub) }
+  Partition.new(classes, helpers: size - partition.helpers_start)
 }
 
 // Fills each cell with its nodes from one piece after another, in the order of their shapes.
