@@ -9,6 +9,6 @@ fn main() {
   measure("messages", (edit _) => all_messages(30))
   measure("one set", (edit _) => Sketch {
     ..plain(1_000_000, []),
-    ties: [(set, identity(1_000_000), 0)],
+    relations: [(set, identity(1_000_000), 0)],
   })
 }

@@ -1,7 +1,7 @@
-import ../tests/model { SmallTied }
+import ../tests/model { SmallWithRelations }
 
-test "a relation's helpers are no larger than it counts for" (small: SmallTied) {
-  for (rank, written, _) in small.sketch().ties {
+test "a relation's helpers are no larger than it counts for" (small: SmallWithRelations) {
+  for (rank, written, _) in small.sketch().relations {
     kind = Kind.all[rank]
     relation = RankedRelation { kind, nodes: spelling.least(kind, written), rank: 0 }
     var wiring = Wiring { first_rank: 0 }

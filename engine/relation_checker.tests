@@ -1,10 +1,10 @@
 import sim
 import tasks
-import ../tests/model { Sketch, SmallTied, Tie, identity, permutations, ring, set }
+import ../tests/model { Relation, Sketch, SmallWithRelations, identity, permutations, ring, set }
 import ./relations { tally }
 
-fn steps_to_confirm(images: [Int], ties: [Tie], limit: Size = 1000) -> Int {
-  relations = ties.map(((rank, nodes, colour)) => {
+fn steps_to_confirm(images: [Int], relations: [Relation], limit: Size = 1000) -> Int {
+  ranked = relations.map(((rank, nodes, colour)) => {
     kind = spelling.Kind.all[rank]
     RankedRelation { kind, nodes: spelling.least(kind, nodes), rank: u32(colour) }
   })
@@ -12,20 +12,22 @@ fn steps_to_confirm(images: [Int], ties: [Tie], limit: Size = 1000) -> Int {
   from = identity(images.size).map(node => u32(node))
   generator = symmetry.between(from, images.map(node => u32(node)))
   var work = Budget.new(limit)
-  confirm([generator], images.size, relations, tally(relations), edit work)
+  confirm([generator], images.size, ranked, tally(ranked), edit work)
   work.spent
 }
 
-test "a permutation is let through exactly when it keeps the relations" (small: SmallTied) {
-  Sketch { colours, ties, .. } = small.sketch()
-  symmetries = Sketch { colours: colours.map(_ => 0), links: [], ties }.symmetries()
-  for images in symmetries { _ = steps_to_confirm(images, ties) }
+test "a permutation is let through exactly when it keeps the relations" (
+  small: SmallWithRelations,
+) {
+  Sketch { colours, relations, .. } = small.sketch()
+  symmetries = Sketch { colours: colours.map(_ => 0), links: [], relations }.symmetries()
+  for images in symmetries { _ = steps_to_confirm(images, relations) }
 
   others = permutations(colours.size).filter(images => not symmetries.has(images))
   if others.is_empty() { return }
   sim.allow_panics(1)
   wrong = others[small.seed % others.size]
-  expect tasks.isolated(() => steps_to_confirm(wrong, ties)) fails tasks.StopReport(_)
+  expect tasks.isolated(() => steps_to_confirm(wrong, relations)) fails tasks.StopReport(_)
 }
 
 test "a check costs two steps for each relation of a moved node, and one for each place rewritten" {

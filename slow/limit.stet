@@ -16,7 +16,7 @@ fn time(name: Str, sketch: Sketch) {
 fn two_rings(size: Size, edit rng: Rng) -> Sketch {
   var shuffled = identity(size)
   rng.shuffle(edit shuffled)
-  Sketch { ..plain(size, []), ties: [(ring, identity(size), 0), (ring, shuffled, 0)] }
+  Sketch { ..plain(size, []), relations: [(ring, identity(size), 0), (ring, shuffled, 0)] }
 }
 
 fn main() {

@@ -27,8 +27,8 @@ pub fn union(parts: [Sketch]) -> Sketch {
     offset = all.colours.size
     all.colours.extend(part.colours)
     for (from, to, colour) in part.links { all.links.push((from + offset, to + offset, colour)) }
-    for (kind, nodes, colour) in part.ties {
-      all.ties.push((kind, nodes.map(node => node + offset), colour))
+    for (kind, nodes, colour) in part.relations {
+      all.relations.push((kind, nodes.map(node => node + offset), colour))
     }
   }
 
@@ -226,7 +226,7 @@ pub fn inositol(size: Size, is_swapped: fn(Int) -> Bool) -> Sketch {
     result.links.extend([(i, size + i, 0), (i, 2 * size + i, 0)])
     var neighbours: List<Int> = [(i + size - 1) % size, (i + 1) % size, size + i, 2 * size + i]
     if is_swapped(i) { neighbours.swap(2, 3) }
-    result.ties.push((handed, neighbours, 0))
+    result.relations.push((handed, neighbours, 0))
   }
 
   result
@@ -235,11 +235,11 @@ pub fn inositol(size: Size, is_swapped: fn(Int) -> Bool) -> Sketch {
 // Every node could send a message to each node, about each node.
 pub fn all_messages(size: Size) -> Sketch {
   lists = identity(size * size * size).map(i => [i / size / size, i / size % size, i % size].list())
-  Sketch { ..plain(size, []), ties: lists.map(nodes => (sequence, nodes, 0)) }
+  Sketch { ..plain(size, []), relations: lists.map(nodes => (sequence, nodes, 0)) }
 }
 
 // For each node, the set of all the others.
 pub fn all_but_one(size: Size) -> Sketch {
-  ties = identity(size).map(node => (set, identity(size).filter(other => other != node), 0))
-  Sketch { ..plain(size, []), ties }
+  relations = identity(size).map(node => (set, identity(size).filter(other => other != node), 0))
+  Sketch { ..plain(size, []), relations }
 }

@@ -44,7 +44,7 @@ pub fn alternate_crews(count: Size) -> List<Sketch> {
 pub fn requests(clients: Size, servers: Size, kind: Int) -> Sketch {
   var state = Sketch { colours: List.filled(clients, 0) + List.filled(servers, 1), links: [] }
   for client in 0..clients {
-    for server in clients..clients + servers { state.ties.push((kind, [client, server], 0)) }
+    for server in clients..clients + servers { state.relations.push((kind, [client, server], 0)) }
   }
 
   state

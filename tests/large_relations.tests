@@ -2,7 +2,7 @@
 
 import graphform { Canonical }
 import ./families { inositol, plain }
-import ./model { Sketch, SmallTied, identity, ring, set }
+import ./model { Sketch, SmallWithRelations, identity, ring, set }
 
 // Also checks that the work that's reported is the smallest limit that allows the search.
 fn within_exact_limit(sketch: Sketch) -> Canonical<Int, Int> {
@@ -17,14 +17,15 @@ fn within_exact_limit(sketch: Sketch) -> Canonical<Int, Int> {
 }
 
 test "a search with relations succeeds exactly when its work is within the limit" (
-  small: SmallTied,
+  small: SmallWithRelations,
 ) {
   _ = within_exact_limit(small.sketch())
 }
 
 test "a ring through 100,000 nodes has one orbit" {
   set_time_limit(120s)
-  found = within_exact_limit(Sketch { ..plain(100_000, []), ties: [(ring, identity(100_000), 0)] })
+  found =
+    within_exact_limit(Sketch { ..plain(100_000, []), relations: [(ring, identity(100_000), 0)] })
   expect found.orbits == List.filled(100_000, 0)
 }
 
@@ -36,7 +37,7 @@ test "a cycle of 10,000 handed carbons has three orbits" {
 
 test "a large set takes linear work, though it has a generator for nearly every node" {
   set_time_limit(120s)
-  sketch = Sketch { ..plain(100_000, []), ties: [(set, identity(100_000), 0)] }
+  sketch = Sketch { ..plain(100_000, []), relations: [(set, identity(100_000), 0)] }
   found = sketch.graph().canonicalise(work_limit: 2_000_000)
   expect found.orbits == List.filled(100_000, 0) and found.generators.size == 99_999
 }
@@ -44,7 +45,9 @@ test "a large set takes linear work, though it has a generator for nearly every 
 test "a long ring that repeats itself, or nearly does, is quick" {
   set_time_limit(120s)
   var nodes = identity(100_000).map(place => place % 2)
-  expect within_exact_limit(Sketch { ..plain(2, []), ties: [(ring, nodes, 0)] }).orbits == [0, 0]
+  expect within_exact_limit(Sketch { ..plain(2, []), relations: [(ring, nodes, 0)] }).orbits
+    == [0, 0]
   nodes[50_000] = 1
-  expect within_exact_limit(Sketch { ..plain(2, []), ties: [(ring, nodes, 0)] }).orbits == [0, 1]
+  expect within_exact_limit(Sketch { ..plain(2, []), relations: [(ring, nodes, 0)] }).orbits
+    == [0, 1]
 }

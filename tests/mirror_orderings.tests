@@ -10,7 +10,7 @@ fn rising(a: Int, b: Int) -> Bool { a < b }
 fn falling(a: Int, b: Int) -> Bool { a > b }
 
 fn atom() -> Sketch {
-  Sketch { ..star(5), colours: [0, 1, 2, 3, 4], ties: [(handed, [1, 2, 3, 4], 0)] }
+  Sketch { ..star(5), colours: [0, 1, 2, 3, 4], relations: [(handed, [1, 2, 3, 4], 0)] }
 }
 
 test "a form isn't mirrored with its node colours in another order" {
@@ -23,7 +23,7 @@ test "a form isn't mirrored with its node colours in another order" {
     .mirrored_with(falling, rising) fails :different_orderings
 
   mirror = sketch_of(form.mirrored_with(falling, rising).graph)
-  expect mirror.colours == [4, 3, 2, 1, 0] and mirror.ties == [(handed, [0, 1, 3, 2], 0)]
+  expect mirror.colours == [4, 3, 2, 1, 0] and mirror.relations == [(handed, [0, 1, 3, 2], 0)]
 }
 
 test "a form isn't mirrored with its edge colours in another order" {
@@ -37,7 +37,7 @@ test "a form isn't mirrored with its edge colours in another order" {
 }
 
 test "a form without a handed relation gets itself back under any orderings" {
-  graph = Sketch { ..atom(), ties: [] }.graph()
+  graph = Sketch { ..atom(), relations: [] }.graph()
   (usual, form) = (graph.canonicalise().form, graph.canonicalise_with(falling, rising).form)
   expect form.mirrored() == form and form.mirrored(work_limit: 0) == form
   expect form.mirrored_with(falling, rising) == form
@@ -48,7 +48,8 @@ test "a form without a handed relation gets itself back under any orderings" {
 test "orderings that agree on a graph's colours count as the same" {
   form = atom().graph().canonicalise_with((a, b) => a * a < b * b, falling).form
   expect form == atom().graph().canonicalise().form
-  expect sketch_of(form.mirrored().graph) == Sketch { ..atom(), ties: [(handed, [1, 2, 4, 3], 0)] }
+  expect sketch_of(form.mirrored().graph)
+    == Sketch { ..atom(), relations: [(handed, [1, 2, 4, 3], 0)] }
 }
 
 test "an ordering that isn't total is refused before one that differs" {
@@ -60,8 +61,8 @@ test "an ordering that isn't total is refused before one that differs" {
 
 test "only a form with a handed relation remembers the order of its colours" {
   kind = each(handed, ring)
-  ties = [(kind, [0, 1, 2, 3].list(), 0), (set, List<Int>(), 1)]
-  graph = Sketch { colours: [0, 1, 2, 3], links: [], ties }.graph()
+  relations = [(kind, [0, 1, 2, 3].list(), 0), (set, List<Int>(), 1)]
+  graph = Sketch { colours: [0, 1, 2, 3], links: [], relations }.graph()
   (usual, other) = (graph.canonicalise().form, graph.canonicalise_with(rising, falling).form)
   expect usual.graph == other.graph
   expect (usual == other) == (kind == ring)
@@ -83,7 +84,7 @@ fn Orderings.mirror(self, form: Form<Int, Int>, limit: Size = 1_000_000) -> Form
 }
 
 fn Orderings.lined_up(self, sketch: Sketch) -> (List<Int>, List<Int>) {
-  others = sketch.links.map(link => link.2) + sketch.ties.map(tie => tie.2)
+  others = sketch.links.map(link => link.2) + sketch.relations.map(relation => relation.2)
   (sketch.colours.sorted_by(colour => @nodes[colour]), others.sorted_by(colour => @edges[colour]))
 }
 
@@ -102,7 +103,7 @@ fn random_handed(edit rng: Rng) -> Sketch {
   var sketch = Sketch { colours: nodes.map(_ => Int(rng.below(shades))), links: [] }
   for i in 0..1 + rng.below(3) {
     rng.shuffle(edit nodes)
-    sketch.ties.push((if i == 1 { set } else { handed }, nodes[..4], rng.below(colour_count)))
+    sketch.relations.push((if i == 1 { set } else { handed }, nodes[..4], rng.below(colour_count)))
     if rng.below(2) == 0 {
       sketch.links.push((nodes[3], nodes[4], rng.below(colour_count)))
     }
@@ -132,6 +133,10 @@ test "orderings that agree on a form's colours give its mirror image, and any ot
     expect given.mirror(made.mirror(form)) fails :different_orderings
   }
 
-  handless = made.form_of(Sketch { ..sketch, ties: sketch.ties.filter(tie => tie.0 != handed) })
+  handless = made.form_of(Sketch {
+    ..sketch,
+    relations: sketch.relations.filter(relation => relation.0 != handed),
+  })
+
   expect given.mirror(handless, limit: 0) == handless
 }

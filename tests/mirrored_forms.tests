@@ -3,13 +3,13 @@
 import graphform { Form, Graph }
 import random
 import ./families { inositol, star }
-import ./model { Link, Sketch, SmallTied, handed, identity, ring, sketch_of }
+import ./model { Link, Sketch, SmallWithRelations, handed, identity, ring, sketch_of }
 
 fn form_of(sketch: Sketch) -> Form<Int, Int> { sketch.graph().canonicalise().form }
 
 // Node 0 is joined to four others.
 fn atom(colours: [Int], neighbours: [Int]) -> Sketch {
-  Sketch { ..star(5), colours: colours.list(), ties: [(handed, neighbours.list(), 0)] }
+  Sketch { ..star(5), colours: colours.list(), relations: [(handed, neighbours.list(), 0)] }
 }
 
 test "a form's mirror image finds the other hand in a catalogue" {
@@ -28,15 +28,15 @@ test "a form's mirror image follows the caller's ordering" {
   graph = atom([0, 1, 2, 3, 4], [1, 2, 3, 4]).graph()
   form = graph.canonicalise_with((a, b) => a > b, (a, b) => a < b).form
   sketch = sketch_of(form.graph)
-  expect sketch.colours == [4, 3, 2, 1, 0] and sketch.ties == [(handed, [0, 1, 2, 3], 0)]
+  expect sketch.colours == [4, 3, 2, 1, 0] and sketch.relations == [(handed, [0, 1, 2, 3], 0)]
   expect sketch_of(form.mirrored_with((a, b) => a > b, (a, b) => a < b).graph)
-    == Sketch { ..sketch, ties: [(handed, [0, 1, 3, 2], 0)] }
+    == Sketch { ..sketch, relations: [(handed, [0, 1, 3, 2], 0)] }
 }
 
 test "a form's mirror image has its relations sorted again" {
-  ties = [(handed, [0, 1, 2, 3].list(), 1), (handed, [0, 1, 3, 2].list(), 2)]
-  form = form_of(Sketch { colours: [0, 1, 2, 3], links: [], ties })
-  expect sketch_of(form.mirrored().graph).ties
+  relations = [(handed, [0, 1, 2, 3].list(), 1), (handed, [0, 1, 3, 2].list(), 2)]
+  form = form_of(Sketch { colours: [0, 1, 2, 3], links: [], relations })
+  expect sketch_of(form.mirrored().graph).relations
     == [(handed, [0, 1, 2, 3], 2), (handed, [0, 1, 3, 2], 1)]
 }
 
@@ -48,7 +48,7 @@ test "a form without a handed relation is its own mirror image, and needs no sea
         is_directed: true,
         colours: [0, 0, 0],
         links: [(0, 1, 0)],
-        ties: [(ring, [0, 1, 2], 0)],
+        relations: [(ring, [0, 1, 2], 0)],
       },
     )
   )
@@ -59,12 +59,12 @@ test "a form without a handed relation is its own mirror image, and needs no sea
 
 test "a form of 100,000 nodes is mirrored, and mirrored back" {
   set_time_limit(120s)
-  ties = identity(99_997).map(i => (handed, [i, i + 1, i + 2, i + 3].list(), 0))
-  sketch = Sketch { colours: identity(100_000), links: [], ties }
+  relations = identity(99_997).map(i => (handed, [i, i + 1, i + 2, i + 3].list(), 0))
+  sketch = Sketch { colours: identity(100_000), links: [], relations }
   form = form_of(sketch)
   mirror = form.mirrored()
   turned = identity(99_997).map(i => (handed, [i, i + 1, i + 3, i + 2].list(), 0))
-  expect sketch_of(mirror.graph) == Sketch { ..sketch, ties: turned }
+  expect sketch_of(mirror.graph) == Sketch { ..sketch, relations: turned }
   expect mirror.mirrored() == form
 }
 
@@ -77,7 +77,7 @@ test "an atom with two like neighbours gets its own form back" {
 
 test "butan-2-ol has no symmetry, and its form's mirror image is renumbered all the same" {
   links: List<Link> = [(0, 1, 0), (1, 2, 0), (2, 3, 0), (1, 4, 0), (1, 5, 0)]
-  sketch = Sketch { colours: [0, 0, 0, 0, 2, 1], links, ties: [(handed, [0, 2, 4, 5], 0)] }
+  sketch = Sketch { colours: [0, 0, 0, 0, 2, 1], links, relations: [(handed, [0, 2, 4, 5], 0)] }
   form = form_of(sketch)
   expect sketch.graph().canonicalise().generators.is_empty()
   expect form.mirrored() == form_of(sketch.mirrored())
@@ -87,7 +87,7 @@ test "butan-2-ol has no symmetry, and its form's mirror image is renumbered all 
   expected = Sketch {
     colours: [0, 0, 0, 0, 1, 2],
     links: [(0, 1, 0), (1, 3, 0), (2, 3, 0), (3, 4, 0), (3, 5, 0)],
-    ties: [(handed, [1, 2, 4, 5], 0)],
+    relations: [(handed, [1, 2, 4, 5], 0)],
   }
 
   expect sketch.graph().canonicalise().relabelling == [2, 3, 1, 0, 5, 4]
@@ -103,7 +103,7 @@ test "seven inositols are their own mirror images, and the other two are each ot
 }
 
 test "a form's mirror image is the form of the model's, and mirrors back" (
-  small: SmallTied,
+  small: SmallWithRelations,
   seed: u32,
 ) {
   var rng = random.new(seed)
@@ -136,7 +136,7 @@ test "a form's mirror image is the form of the model's under the caller's orderi
   var sketch = Sketch { colours: List.filled_by(6, _ => rng.below(4) / 3), links: [] }
   for _ in 0..1 + rng.below(3) {
     rng.shuffle(edit nodes)
-    sketch.ties.push((handed, nodes[..4], rng.below(3)))
+    sketch.relations.push((handed, nodes[..4], rng.below(3)))
     if rng.below(2) == 0 { sketch.links.push((nodes[3], nodes[4], rng.below(3))) }
   }
 

@@ -2,16 +2,16 @@
 
 import graphform { Graph }
 import ./families { star }
-import ./model { Sketch, SmallTied, handed, ring, sequence, set, sketch_of }
+import ./model { Sketch, SmallWithRelations, handed, ring, sequence, set, sketch_of }
 
 test "a graph's mirror image has its handed relation swapped, and the original stays as it was" {
-  sketch = Sketch { ..star(5), colours: [0, 1, 2, 3, 4], ties: [(handed, [1, 2, 3, 4], 0)] }
+  sketch = Sketch { ..star(5), colours: [0, 1, 2, 3, 4], relations: [(handed, [1, 2, 3, 4], 0)] }
   graph = sketch.graph()
   var mirror = graph.mirrored()
-  expect sketch_of(mirror) == Sketch { ..sketch, ties: [(handed, [2, 1, 3, 4], 0)] }
+  expect sketch_of(mirror) == Sketch { ..sketch, relations: [(handed, [2, 1, 3, 4], 0)] }
   expect mirror.add_node(5) == 5
   mirror.add_relation(:handed, [5, 0, 1, 2], 0)
-  expect sketch_of(mirror).ties == [(handed, [2, 1, 3, 4], 0), (handed, [5, 0, 1, 2], 0)]
+  expect sketch_of(mirror).relations == [(handed, [2, 1, 3, 4], 0), (handed, [5, 0, 1, 2], 0)]
   expect sketch_of(graph) == sketch
 }
 
@@ -20,7 +20,7 @@ test "a graph's mirror image keeps the order and the spelling that things were a
     is_directed: true,
     colours: [0, 0, 0, 0],
     links: [(3, 0, 0), (1, 2, 0)],
-    ties: [
+    relations: [
       (handed, [3, 2, 1, 0], 0),
       (ring, [2, 0, 1], 0),
       (set, [3, 0, 0], 0),
@@ -31,7 +31,7 @@ test "a graph's mirror image keeps the order and the spelling that things were a
 
   expect sketch_of(sketch.graph().mirrored()) == Sketch {
     ..sketch,
-    ties: [
+    relations: [
       (handed, [2, 3, 1, 0], 0),
       (ring, [2, 0, 1], 0),
       (set, [3, 0, 0], 0),
@@ -48,14 +48,14 @@ test "a graph without a handed relation is its own mirror image" {
       is_directed: true,
       colours: [0, 0, 0],
       links: [(0, 1, 0)],
-      ties: [(ring, [0, 1, 2], 0)],
+      relations: [(ring, [0, 1, 2], 0)],
     },
   )
 
   expect sketch.graph().mirrored() == sketch.graph()
 }
 
-test "a graph's mirror image is the model's, and mirrors back" (small: SmallTied) {
+test "a graph's mirror image is the model's, and mirrors back" (small: SmallWithRelations) {
   graph = small.sketch().graph()
   expect graph.mirrored() == small.sketch().mirrored().graph()
   expect graph.mirrored().mirrored() == graph

@@ -7,7 +7,7 @@ import random { Rng }
 pub type Link = (Int, Int, Int)  // From, to and colour.
 
 // A relation's kind, nodes and colour. The kind is a number, so that these can be sorted.
-pub type Tie = (Int, List<Int>, Int)
+pub type Relation = (Int, List<Int>, Int)
 
 pub const sequence = 0
 pub const set = 1
@@ -19,26 +19,26 @@ pub data Sketch {
   is_directed: Bool = false,
   colours: List<Int>,
   links: List<Link>,
-  ties: List<Tie> = [],
+  relations: List<Relation> = [],
 }
 
 pub fn Sketch.graph(self) -> Graph<Int, Int> {
   var graph = if @is_directed { Graph<Int, Int>.directed() } else { Graph<Int, Int>.undirected() }
   for colour in @colours { _ = graph.add_node(colour) }
   for (from, to, colour) in @links { graph.add_edge(from, to, colour) }
-  for (kind, nodes, colour) in @ties { graph.add_relation(kinds[kind], nodes, colour) }
+  for (kind, nodes, colour) in @relations { graph.add_relation(kinds[kind], nodes, colour) }
   graph
 }
 
 // Lists the edges and relations in the graph's own order.
 pub fn sketch_of(graph: Graph<Int, Int>) -> Sketch {
   links = graph.edges.map(edge => (Int(edge.from), Int(edge.to), edge.colour))
-  ties = graph.relations.map(relation => {
+  relations = graph.relations.map(relation => {
     kind = kinds.find(relation.kind()) else panic("there are four kinds")
     (Int(kind), relation.nodes, relation.colour)
   })
 
-  Sketch { is_directed: graph.is_directed, colours: graph.colours, links, ties }
+  Sketch { is_directed: graph.is_directed, colours: graph.colours, links, relations }
 }
 
 pub fn identity(size: Size) -> List<Int> { List.filled_by(size, node => node) }
@@ -52,20 +52,25 @@ pub fn Sketch.moved(self, images: [Int]) -> Sketch {
     if @is_directed { (a, b, colour) } else { (min(a, b), max(a, b), colour) }
   })
 
-  ties = @ties.map(
+  relations = @relations.map(
     ((kind, nodes, colour)) => (kind, least(kind, nodes.map(node => images[node])), colour)
   )
 
-  Sketch { is_directed: @is_directed, colours, links: links.sorted(), ties: ties.sorted() }
+  Sketch {
+    is_directed: @is_directed,
+    colours,
+    links: links.sorted(),
+    relations: relations.sorted(),
+  }
 }
 
 // Swaps the first two places of every handed relation.
 pub fn Sketch.mirrored(self) -> Sketch {
-  ties = @ties.map(((kind, nodes, colour)) => {
+  relations = @relations.map(((kind, nodes, colour)) => {
     (kind, if kind == handed { [nodes[1], nodes[0]] + nodes[2..] } else { nodes }, colour)
   })
 
-  Sketch { ..self, ties }
+  Sketch { ..self, relations }
 }
 
 fn least(kind: Int, nodes: [Int]) -> List<Int> {
@@ -106,8 +111,8 @@ pub fn Sketch.shuffled(self, edit rng: Rng) -> Sketch {
 pub fn Sketch.rewritten(self, edit rng: Rng) -> Sketch {
   var result = copy self
   rng.shuffle(edit result.links)
-  rng.shuffle(edit result.ties)
-  for edit tie in result.ties { tie.1 = respelled(tie.0, tie.1, edit rng) }
+  rng.shuffle(edit result.relations)
+  for edit relation in result.relations { relation.1 = respelled(relation.0, relation.1, edit rng) }
   result
 }
 
@@ -123,10 +128,10 @@ pub fn permutations(size: Size) -> List<List<Int>> {
 }
 
 // Two graphs are isomorphic exactly when these are equal.
-pub fn Sketch.least_numbering(self) -> (Bool, List<Int>, List<Link>, List<Tie>) {
+pub fn Sketch.least_numbering(self) -> (Bool, List<Int>, List<Link>, List<Relation>) {
   numberings = permutations(@colours.size).map(images => {
     moved = @moved(images)
-    (moved.is_directed, moved.colours, moved.links, moved.ties)
+    (moved.is_directed, moved.colours, moved.links, moved.relations)
   })
 
   numberings.min() else panic("there's always the identity")
@@ -206,24 +211,24 @@ pub fn Small.sketch(self) -> Sketch {
   }
 }
 
-type TieKind = Int where 0 <= it < 4
+type KindNumber = Int where 0 <= it < 4
 
 // What a test generates to get a small graph with relations. Random ones would seldom leave any
 // symmetry, so there are few, and each can be repeated at its images under one permutation.
-pub data SmallTied {
+pub data SmallWithRelations {
   small: Small,
-  ties: List<(TieKind, List<Node>, Bool)>,
+  relations: List<(KindNumber, List<Node>, Bool)>,
   repeats: Node,
   seed: u32,
 }
 
-pub fn SmallTied.sketch(self) -> Sketch {
+pub fn SmallWithRelations.sketch(self) -> Sketch {
   var sketch = @small.sketch(), rng = random.new(@seed)
   size = sketch.colours.size
   sketch.links.truncate(rng.below(3))
   var turn = identity(size)
   rng.shuffle(edit turn)
-  for (kind, drawn, is_red) in @ties.first_items(1 + rng.below(4)) {
+  for (kind, drawn, is_red) in @relations.first_items(1 + rng.below(4)) {
     var nodes = drawn.first_items(rng.below(7)).map(node => node % size)
     if kind == handed {
       if size < 4 { continue }
@@ -233,7 +238,7 @@ pub fn SmallTied.sketch(self) -> Sketch {
     }
 
     for _ in 0..=@repeats {
-      sketch.ties.push((kind, nodes, Int(is_red)))
+      sketch.relations.push((kind, nodes, Int(is_red)))
       nodes = nodes.map(node => turn[node])
     }
   }

@@ -18,16 +18,16 @@ test "an ordering that goes round in a circle is refused" {
 
 type Colour = Int where 0 <= it < 5
 
-// Any relation between the colours. It's the order of their keys, but for the pairs that are
-// flipped.
-data Relation { keys: [u8; 5], flipped: List<(Colour, Colour)> }
+// Any way to compare the colours, total or not. It's the order of their keys, but for the pairs
+// that are flipped.
+data Ordering { keys: [u8; 5], flipped: List<(Colour, Colour)> }
 
-fn Relation.holds(self, a: Int, b: Int) -> Bool {
+fn Ordering.holds(self, a: Int, b: Int) -> Bool {
   ((@keys[a], a) < (@keys[b], b)) != @flipped.any(pair => pair.0 == a and pair.1 == b)
 }
 
 // Whether the colours can be lined up so that each comes before just those that follow it.
-fn Relation.lines_up(self, colours: [Int]) -> Bool {
+fn Ordering.lines_up(self, colours: [Int]) -> Bool {
   distinct = Set.of(colours).keys()
   permutations(distinct.size).any(places => every i in 0..distinct.size {
     every j in 0..distinct.size {
@@ -42,31 +42,31 @@ fn lone_nodes(colours: [Int]) -> Sketch {
   Sketch { colours: colours.list(), links }
 }
 
-fn expect_refusal_or_right_answers(relation: Relation, colours: [Int], seed: Int) {
+fn expect_refusal_or_right_answers(ordering: Ordering, colours: [Int], seed: Int) {
   var rng = random.new(seed)
   sketch = lone_nodes(colours)
   graph = sketch.graph()
-  if not relation.lines_up(colours) {
+  if not ordering.lines_up(colours) {
     expect graph.canonicalise_with(
-      (a, b) => relation.holds(a, b),
+      (a, b) => ordering.holds(a, b),
       (a, b) => a < b,
     ) fails :unordered_node_colours
     expect graph.canonicalise_with(
       (a, b) => a < b,
-      (a, b) => relation.holds(a, b),
+      (a, b) => ordering.holds(a, b),
     ) fails :unordered_edge_colours
     return
   }
 
   found = [graph, sketch.shuffled(edit rng).graph()].map(
-    each => each.canonicalise_with((a, b) => relation.holds(a, b), (a, b) => relation.holds(a, b))
+    each => each.canonicalise_with((a, b) => ordering.holds(a, b), (a, b) => ordering.holds(a, b))
   )
 
   expect found[0].form == found[1].form
   expect found[0].orbits == graph.canonicalise().orbits
 }
 
-test "any relation gives the right answers if it orders the colours, and else is refused" (
+test "any ordering gives the right answers if it's total on the colours, and else is refused" (
   keys: [u8; 5],
   swapped: List<(Colour, Colour)>,
   flipped: (Colour, Colour)?,
@@ -74,9 +74,9 @@ test "any relation gives the right answers if it orders the colours, and else is
   seed: u32,
 ) {
   // Swapping a pair keeps just one of the two first, so only a circle can give it away.
-  var relation = Relation { keys, flipped: swapped + swapped.map(((a, b)) => (b, a)) }
-  if flipped is some(pair) { relation.flipped.push(pair) }
-  expect_refusal_or_right_answers(relation, colours.map(colour => Int(colour)), seed)
+  var ordering = Ordering { keys, flipped: swapped + swapped.map(((a, b)) => (b, a)) }
+  if flipped is some(pair) { ordering.flipped.push(pair) }
+  expect_refusal_or_right_answers(ordering, colours.map(colour => Int(colour)), seed)
 }
 
 test "among 64 colours, any one pair that's the wrong way round is noticed" {

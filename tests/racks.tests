@@ -25,7 +25,7 @@ test "two racks have all their symmetries" {
 }
 
 test "racks beside a handed relation are answered, and so is their mirror image" {
-  hand = Sketch { colours: [5, 6, 7, 8], links: [], ties: [(handed, [0, 1, 2, 3], 0)] }
+  hand = Sketch { colours: [5, 6, 7, 8], links: [], relations: [(handed, [0, 1, 2, 3], 0)] }
   sketch = Sketch { ..union([racks(alternate_crews(13), 7), hand]), is_directed: true }
   (form, _) = answered(sketch, small_limit)
   mirror = form.mirrored(small_limit)

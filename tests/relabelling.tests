@@ -2,16 +2,17 @@
 
 import random
 import ./model {
-  Sketch, SmallTied, Tie, handed, identity, permutations, ring, sequence, set, sketch_of, spellings,
+  Relation, Sketch, SmallWithRelations, handed, identity, permutations, ring, sequence, set,
+  sketch_of, spellings,
 }
 
-fn relabelled(ties: [Tie], images: [Int]) -> List<Tie> {
-  sketch = Sketch { colours: List.filled(images.size, 0), links: [], ties: ties.list() }
-  sketch_of(sketch.graph().relabelled(images)).ties
+fn relabelled(relations: [Relation], images: [Int]) -> List<Relation> {
+  sketch = Sketch { colours: List.filled(images.size, 0), links: [], relations: relations.list() }
+  sketch_of(sketch.graph().relabelled(images)).relations
 }
 
 test "relations are renumbered, written as their least lists, and sorted by kind" {
-  added: List<Tie> = [
+  added: List<Relation> = [
     (handed, [0, 1, 3, 2], 0),
     (ring, [0, 1, 3, 2, 3], 0),
     (set, [0, 0, 2], 0),
@@ -27,7 +28,7 @@ test "relations are renumbered, written as their least lists, and sorted by kind
 }
 
 test "one kind is sorted node by node, with a list before a longer one, and then by colour" {
-  sorted: List<Tie> = [
+  sorted: List<Relation> = [
     (set, [], 9),
     (set, [0], 7),
     (set, [0], 8),
@@ -39,8 +40,8 @@ test "one kind is sorted node by node, with a list before a longer one, and then
 }
 
 test "equal lists follow the caller's ordering" {
-  sketch = Sketch { colours: [0, 0], links: [], ties: [(ring, [0, 1], 1), (ring, [1, 0], 2)] }
-  expect sketch_of(sketch.graph().relabelled_with([0, 1], (a, b) => a > b)).ties
+  sketch = Sketch { colours: [0, 0], links: [], relations: [(ring, [0, 1], 1), (ring, [1, 0], 2)] }
+  expect sketch_of(sketch.graph().relabelled_with([0, 1], (a, b) => a > b)).relations
     == [(ring, [0, 1], 2), (ring, [0, 1], 1)]
 }
 
@@ -59,9 +60,12 @@ test "every short list of each kind is written as the least of its spellings" {
   }
 }
 
-test "the order and the spelling of relations make no difference" (tied: SmallTied, seed: u32) {
+test "the order and the spelling of relations make no difference" (
+  small: SmallWithRelations,
+  seed: u32,
+) {
   var rng = random.new(seed)
-  sketch = tied.sketch()
+  sketch = small.sketch()
   var images = identity(sketch.colours.size)
   rng.shuffle(edit images)
   rewritten = sketch.rewritten(edit rng)

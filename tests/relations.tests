@@ -4,7 +4,8 @@ import graphform { Form, Graph }
 import random
 import ./families { inositol, plain, star }
 import ./model {
-  Sketch, SmallTied, Tie, handed, identity, permutations, ring, sequence, set, sketch_of,
+  Relation, Sketch, SmallWithRelations, handed, identity, permutations, ring, sequence, set,
+  sketch_of,
 }
 import ./survey { survey }
 
@@ -12,11 +13,13 @@ fn form_of(sketch: Sketch) -> Form<Int, Int> { sketch.graph().canonicalise().for
 
 fn orbits_of(sketch: Sketch) -> List<Int> { sketch.graph().canonicalise().orbits }
 
-fn tied(size: Size, ties: [Tie]) -> Sketch { Sketch { ..plain(size, []), ties: ties.list() } }
+fn lone_nodes_with(size: Size, relations: [Relation]) -> Sketch {
+  Sketch { ..plain(size, []), relations: relations.list() }
+}
 
 // Node 0 is joined to four others.
 fn atom(colours: [Int], neighbours: [Int]) -> Sketch {
-  Sketch { ..star(5), colours: colours.list(), ties: [(handed, neighbours.list(), 0)] }
+  Sketch { ..star(5), colours: colours.list(), relations: [(handed, neighbours.list(), 0)] }
 }
 
 test "an atom with four different neighbours isn't its own mirror image" {
@@ -38,7 +41,7 @@ test "an atom with two like neighbours is its own mirror image, but can't swap t
     expect orbits_of(sketch) == [0, 1, 2, 3, 4]
   }
 
-  expect orbits_of(Sketch { ..left, ties: [] }) == [0, 1, 1, 3, 4]
+  expect orbits_of(Sketch { ..left, relations: [] }) == [0, 1, 1, 3, 4]
 }
 
 test "an atom with four like neighbours has twelve symmetries" {
@@ -61,24 +64,24 @@ test "there are nine inositols" {
 }
 
 test "each kind leaves its own symmetries" {
-  expect survey(tied(3, [(sequence, [0, 1, 2], 0)])).1 == 1
-  expect survey(tied(3, [(ring, [0, 1, 2], 0)])).1 == 3
-  expect survey(tied(3, [(set, [0, 1, 2], 0)])).1 == 6
-  expect orbits_of(tied(3, [(set, [0, 0, 1], 0)])) == [0, 1, 2]
-  expect orbits_of(tied(3, [(ring, [0, 1, 0, 2], 0)])) == [0, 1, 1]
+  expect survey(lone_nodes_with(3, [(sequence, [0, 1, 2], 0)])).1 == 1
+  expect survey(lone_nodes_with(3, [(ring, [0, 1, 2], 0)])).1 == 3
+  expect survey(lone_nodes_with(3, [(set, [0, 1, 2], 0)])).1 == 6
+  expect orbits_of(lone_nodes_with(3, [(set, [0, 0, 1], 0)])) == [0, 1, 2]
+  expect orbits_of(lone_nodes_with(3, [(ring, [0, 1, 0, 2], 0)])) == [0, 1, 1]
 }
 
 test "kinds, edges, repeats and empty relations all differ, and add no symmetry" {
   sketches = [
-    tied(2, []),
+    lone_nodes_with(2, []),
     plain(2, [(0, 1, 0)]),
-    tied(2, [(set, [0, 1], 0)]),
-    tied(2, [(ring, [0, 1], 0)]),
-    tied(2, [(set, [0, 1], 0), (set, [0, 1], 0)]),
-    tied(2, [(set, [], 0)]),
-    tied(2, [(ring, [], 0)]),
-    tied(2, [(sequence, [], 0), (sequence, [], 0)]),
-    tied(2, [(ring, [0, 1, 0, 1], 0)]),
+    lone_nodes_with(2, [(set, [0, 1], 0)]),
+    lone_nodes_with(2, [(ring, [0, 1], 0)]),
+    lone_nodes_with(2, [(set, [0, 1], 0), (set, [0, 1], 0)]),
+    lone_nodes_with(2, [(set, [], 0)]),
+    lone_nodes_with(2, [(ring, [], 0)]),
+    lone_nodes_with(2, [(sequence, [], 0), (sequence, [], 0)]),
+    lone_nodes_with(2, [(ring, [0, 1, 0, 1], 0)]),
   ]
 
   expect Set.of(sketches.map(sketch => form_of(sketch))).size == sketches.size
@@ -89,13 +92,14 @@ test "kinds, edges, repeats and empty relations all differ, and add no symmetry"
 }
 
 test "nodes are told apart by how often a relation is added, or a ring repeats" {
-  expect orbits_of(tied(2, [(set, [0], 0), (set, [1], 0), (set, [1], 0)])) == [0, 1]
-  expect orbits_of(tied(2, [(ring, [0, 0], 0), (ring, [1, 1, 1], 0)])) == [0, 1]
-  expect orbits_of(tied(2, [(ring, [0, 0], 0), (ring, [1], 0), (ring, [1], 0)])) == [0, 1]
+  expect orbits_of(lone_nodes_with(2, [(set, [0], 0), (set, [1], 0), (set, [1], 0)])) == [0, 1]
+  expect orbits_of(lone_nodes_with(2, [(ring, [0, 0], 0), (ring, [1, 1, 1], 0)])) == [0, 1]
+  expect orbits_of(lone_nodes_with(2, [(ring, [0, 0], 0), (ring, [1], 0), (ring, [1], 0)]))
+    == [0, 1]
 }
 
 test "a graph without nodes can have empty relations" {
-  sketch = tied(0, [(ring, [], 1), (set, [], 0), (set, [], 0), (sequence, [], 0)])
+  sketch = lone_nodes_with(0, [(ring, [], 1), (set, [], 0), (set, [], 0), (sequence, [], 0)])
   expect survey(sketch).1 == 1
   expect form_of(sketch).graph.relations.size == 4
 }
@@ -103,14 +107,15 @@ test "a graph without nodes can have empty relations" {
 test "every short ring has the symmetries that trying every permutation finds" {
   for size in 0..=6 {
     for digits in 0..3.pow(size) {
-      sketch = tied(3, [(ring, List.filled_by(size, place => digits / 3.pow(place) % 3), 0)])
+      sketch =
+        lone_nodes_with(3, [(ring, List.filled_by(size, place => digits / 3.pow(place) % 3), 0)])
       expect survey(sketch, 2).1 == sketch.symmetries().size
     }
   }
 }
 
 test "a form is the relabelled graph, however it's numbered and written" (
-  small: SmallTied,
+  small: SmallWithRelations,
   seed: u32,
 ) {
   var rng = random.new(seed)
@@ -124,13 +129,13 @@ test "a form is the relabelled graph, however it's numbered and written" (
 
 // Two random graphs would nearly always differ, so the second is the first with one list reordered.
 test "forms are equal exactly when a permutation maps one graph's relations to the other's" (
-  small: SmallTied,
+  small: SmallWithRelations,
   seed: u32,
 ) {
   var rng = random.new(seed)
   a = small.sketch()
   var b = a.shuffled(edit rng)
-  if edit b.ties.first() is some(tie) { rng.shuffle(edit tie.1) }
+  if edit b.relations.first() is some(relation) { rng.shuffle(edit relation.1) }
   expect (form_of(a) == form_of(b)) == (a.least_numbering() == b.least_numbering())
 }
 
@@ -147,12 +152,15 @@ test "edges' and relations' colours have to be ordered together" {
 }
 
 test "a circle through the colours of edges and relations is refused" {
-  sketch = Sketch { ..plain(1, [(0, 0, 0)]), ties: [(set, [], 1), (ring, [0], 2)] }
+  sketch = Sketch { ..plain(1, [(0, 0, 0)]), relations: [(set, [], 1), (ring, [0], 2)] }
   expect sketch.graph()
     .canonicalise_with((a, b) => a < b, (a, b) => (a + 1) % 3 == b) fails :unordered_edge_colours
 }
 
-test "the caller's ordering gives one form, and the same orbits" (small: SmallTied, seed: u32) {
+test "the caller's ordering gives one form, and the same orbits" (
+  small: SmallWithRelations,
+  seed: u32,
+) {
   var rng = random.new(seed)
   graph = small.sketch().graph()
   found = graph.canonicalise_with((a, b) => a > b, (a, b) => a > b)

@@ -12,7 +12,7 @@ test "20,000 clients with a sequence for each of two servers are answered" {
   set_time_limit(120s)
   var state = Sketch { ..requests(20_000, 2, sequence), is_directed: true }
   expect answered(state, small_limit).1 == 2
-  _ = state.ties.pop()
+  _ = state.relations.pop()
   expect answered(state, small_limit).1 == 4
 }
 
@@ -40,7 +40,7 @@ fn add_extra(edit state: Sketch, clients: Size, extra: Extra) -> Int {
   match extra {
     :nothing => 2
     :replies => {
-      state.ties.append(state.ties.map(((kind, nodes, _)) => (kind, nodes.reversed(), 1)))
+      state.relations.append(state.relations.map(((kind, nodes, _)) => (kind, nodes.reversed(), 1)))
       2
     }
     :client_pairs => {
@@ -64,7 +64,7 @@ fn add_extra(edit state: Sketch, clients: Size, extra: Extra) -> Int {
       3
     }
     :ring_of_servers => {
-      state.ties.push((ring, identity(state.colours.size)[clients..], 0))
+      state.relations.push((ring, identity(state.colours.size)[clients..], 0))
       2
     }
   }
@@ -80,6 +80,6 @@ test "the work grows only in step with the clients, however their requests are w
   (clients, servers) = (2 * (100 + rng.below(100)), 2 + rng.below(4))
   var state = requests(clients, servers, [sequence, set, ring][rng.below(3)])
   orbits = add_extra(edit state, clients, extra)
-  limit = 100 * servers * (state.colours.size + state.links.size + state.ties.size)
+  limit = 100 * servers * (state.colours.size + state.links.size + state.relations.size)
   expect answered(recoloured(state, colours), limit).1 == orbits
 }

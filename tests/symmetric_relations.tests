@@ -4,7 +4,7 @@ import random { Rng }
 import ./families { cfi, corona, cycle, plain, random_cubic, rooks, shrikhande, union, with_hubs }
 import ./group_order { order_in_primes }
 import ./model {
-  Sketch, Tie, closure, handed, identity, permutations, prime_factors, ring, sequence, set,
+  Relation, Sketch, closure, handed, identity, permutations, prime_factors, ring, sequence, set,
   spellings,
 }
 import ./survey { survey, survey_in_primes }
@@ -28,7 +28,7 @@ fn under_a_group(size: Size, edit rng: Rng) -> Sketch {
     }
 
     for images in group {
-      sketch.ties.push_unique((kind, nodes.map(node => images[node]), 0))
+      sketch.relations.push_unique((kind, nodes.map(node => images[node]), 0))
     }
   }
 
@@ -37,8 +37,8 @@ fn under_a_group(size: Size, edit rng: Rng) -> Sketch {
 
 test "generators are fewer than the nodes, however many relations there are" {
   set_time_limit(120s)
-  ties = permutations(5).map(images => (sequence, images[..3].list(), 0))
-  sketch = Sketch { ..plain(5, []), ties: Set.of(ties).keys() }
+  relations = permutations(5).map(images => (sequence, images[..3].list(), 0))
+  sketch = Sketch { ..plain(5, []), relations: Set.of(relations).keys() }
   expect survey(sketch, 300).1 == 120
 }
 
@@ -55,11 +55,11 @@ test "parts that are held together by sets multiply their symmetries" (seed: u32
   set_time_limit(120s)
   var rng = random.new(seed)
   var (a, b) = (under_a_group(4, edit rng), under_a_group(4, edit rng))
-  a.ties.push((set, identity(4), 1))
-  b.ties.push((set, identity(4), 2))
+  a.relations.push((set, identity(4), 1))
+  b.relations.push((set, identity(4), 2))
   (of_a, of_b) = (a.symmetries().size, b.symmetries().size)
   var all = union([a, b, a, plain(3, [])])
-  all.ties.extend([(set, identity(15), 3), (ring, [12, 13, 14], 3)])
+  all.relations.extend([(set, identity(15), 3), (ring, [12, 13, 14], 3)])
   expect survey(all, 2).1 == of_a * of_a * 2 * of_b * 3
 }
 
@@ -74,8 +74,9 @@ test "a hard graph keeps its symmetries when relations replace its edges" {
 
   sketch = sketches[each(0..3)]
   kind = each(sequence, set, ring)
-  ties = sketch.links.flat_map(((a, b, _)) => [(kind, [a, b].list(), 0), (kind, [b, a].list(), 0)])
-  expect survey_in_primes(Sketch { ..sketch, links: [], ties }, 3).1
+  relations =
+    sketch.links.flat_map(((a, b, _)) => [(kind, [a, b].list(), 0), (kind, [b, a].list(), 0)])
+  expect survey_in_primes(Sketch { ..sketch, links: [], relations }, 3).1
     == survey_in_primes(sketch, 1).1
 }
 
@@ -95,7 +96,7 @@ fn random_rows(edit rng: Rng) -> Sketch {
       if is_edge {
         sketch.links.push((nodes[0], nodes[1], 0))
       } else {
-        sketch.ties.push((kind, nodes, 0))
+        sketch.relations.push((kind, nodes, 0))
       }
     }
   }
@@ -106,8 +107,8 @@ fn random_rows(edit rng: Rng) -> Sketch {
 // The same graph with edges alone. Each spelling of a relation gets a node, but a set only gets
 // one.
 fn spelled_out(sketch: Sketch) -> Sketch {
-  var result = Sketch { ..sketch, ties: [] }, counts = Map<Tie, Int>()
-  for (kind, nodes, colour) in sketch.ties {
+  var result = Sketch { ..sketch, relations: [] }, counts = Map<Relation, Int>()
+  for (kind, nodes, colour) in sketch.relations {
     lists: List<List<Int>> = if kind == set { [nodes.sorted()] } else { spellings(kind, nodes) }
     for list in Set.of(lists) { counts.increment((kind, list, colour)) }
   }
@@ -163,7 +164,7 @@ fn sharing_a_row(width: Size, edit rng: Rng) -> Sketch {
           start + (node + shift) % own
         })
 
-        sketch.ties.push_unique((kind, nodes, 0))
+        sketch.relations.push_unique((kind, nodes, 0))
       }
     }
   }

@@ -1,4 +1,4 @@
-import ./model { Sketch, Small, SmallTied, closure, identity, pairs, subset }
+import ./model { Sketch, Small, SmallWithRelations, closure, identity, pairs, subset }
 
 fn expect_all_symmetries(sketch: Sketch) {
   size = sketch.colours.size
@@ -17,8 +17,8 @@ test "generators and orbits agree with trying every permutation" (small: Small) 
   expect_all_symmetries(small.sketch())
 }
 
-test "they agree on graphs with relations" (tied: SmallTied) {
-  expect_all_symmetries(tied.sketch())
+test "they agree on graphs with relations" (small: SmallWithRelations) {
+  expect_all_symmetries(small.sketch())
 }
 
 test "they agree on every graph of up to five nodes" {
