@@ -7,11 +7,11 @@ import ./survey { answered, survey }
 
 test "a fat tree of 48 ports is answered, with or without colours" {
   set_time_limit(120s)
-  expect answered(fat_tree(48, each([0, 0, 0, 0], [0, 1, 2, 3])), 100_000_000).1 == 4
+  expect answered(fat_tree(48, each([0, 0, 0, 0], [0, 1, 2, 3])), 100_000_000).orbit_count == 4
 }
 
 test "a fat tree of 4 ports has all its symmetries" {
-  expect survey(fat_tree(4, [0, 0, 0, 0])).1 == 786_432
+  expect survey(fat_tree(4, [0, 0, 0, 0])).symmetry_count() == 786_432
 }
 
 test "each group or pod of a fat tree adds to the work, and never multiplies it" (seed: u32) {
@@ -28,5 +28,5 @@ test "each group or pod of a fat tree adds to the work, and never multiplies it"
 
   tree = recoloured(shape.sketch(), colours)
   limit = 25 * (shape.groups + shape.pods) * (tree.colours.size + tree.links.size)
-  expect answered(tree, limit).1 == 3 + Int(shape.hosts > 0)
+  expect answered(tree, limit).orbit_count == 3 + Int(shape.hosts > 0)
 }

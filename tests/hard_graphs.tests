@@ -10,7 +10,7 @@ import ./families {
 import ./model { Sketch, pairs }
 import ./survey { survey }
 
-fn order_of(sketch: Sketch) -> i128 { survey(sketch).1 }
+fn order_of(sketch: Sketch) -> i128 { survey(sketch).symmetry_count() }
 
 test "well-known graphs have their known numbers of symmetries" {
   expect order_of(cycle(17)) == 34
@@ -32,16 +32,16 @@ test "strongly regular graphs with the same parameters are told apart" {
     switched_triangular([(0, 1), (1, 2), (2, 3), (3, 4), (4, 5), (5, 6), (6, 7), (0, 7)]),
   ].map(sketch => survey(sketch, 12))
 
-  expect surveys.map(each => each.1) == [1152, 192, 40_320, 384, 360, 96]
-  expect Set.of(surveys.map(each => each.0)).size == surveys.size
+  expect surveys.map(each => each.symmetry_count()) == [1152, 192, 40_320, 384, 360, 96]
+  expect Set.of(surveys.map(each => each.form)).size == surveys.size
 }
 
 test "only the parity of the twists matters in a CFI graph" {
   prism = product(cycle(3), complete(2))
-  (even, order) = survey(cfi(prism, 0))
-  expect order == 12 * 16
-  expect survey(cfi(prism, 2)).0 == even
-  expect survey(cfi(prism, 1)).0 != even
+  even = survey(cfi(prism, 0))
+  expect even.symmetry_count() == 12 * 16
+  expect survey(cfi(prism, 2)).form == even.form
+  expect survey(cfi(prism, 1)).form != even.form
   expect survey(cfi(prism, 1)) == survey(cfi(prism, 3))
 }
 
@@ -81,7 +81,7 @@ test "nested pieces have one form and one group" (layers: List<Layer>) {
     if grown.colours.size <= 16 { sketch = grown }
   }
 
-  expect survey(sketch, 2).1 == survey(complement(sketch), 1).1
+  expect survey(sketch, 2).symmetry_count() == survey(complement(sketch), 1).symmetry_count()
 }
 
 fn work_for_each_item(sketch: Sketch) -> Int {
@@ -114,7 +114,8 @@ test "graphs that only fall apart during the search keep all their symmetries" {
 test "hanging twins on every node doubles the group for each" (seed: u32, half: u8) {
   var rng = random.new(seed)
   base = random_regular(2 * (1 + Int(half) % 4), 3, edit rng)
-  expect survey(corona(base, plain(2, [])), 2).1 == survey(base, 1).1 << base.colours.size
+  expect survey(corona(base, plain(2, [])), 2).symmetry_count()
+    == survey(base, 1).symmetry_count() << base.colours.size
 }
 
 // Here the search meets children that look alike but aren't equivalent, so its best leaf moves, and
@@ -124,8 +125,9 @@ test "the answers don't depend on the numbering when the best leaf is hard to fi
   var rng = random.new(7)
   for size in [6, 8, 10] { _ = survey(cfi(random_cubic(size, edit rng), 1), 6) }
   for _ in 0..3 { _ = survey(random_latin_square(6, edit rng), 6) }
-  expect survey(product(shrikhande(), complete(3)), 6).1 == 192 * 6
-  expect survey(linked(rooks(4), shrikhande()), 6).1 == survey(linked(shrikhande(), rooks(4))).1
+  expect survey(product(shrikhande(), complete(3)), 6).symmetry_count() == 192 * 6
+  expect survey(linked(rooks(4), shrikhande()), 6).symmetry_count()
+    == survey(linked(shrikhande(), rooks(4))).symmetry_count()
 }
 
 // The nodes are `layers` rings of equal size, and turning them all is a symmetry.
@@ -143,13 +145,13 @@ test "graphs with a built-in rotation have one form and one group" (seed: u32, i
     }
   }
 
-  (_, order) = survey(sketch, 3)
+  order = survey(sketch, 3).symmetry_count()
   expect order % ring == 0
 
   // Adding an edge of a new colour between every pair changes no symmetry, but makes the graph
   // dense.
   extra = pairs(layers * ring, (a, b) => is_directed or a < b).map(((a, b, _)) => (a, b, 9))
-  expect survey(Sketch { ..sketch, links: sketch.links + extra }, 2).1 == order
+  expect survey(Sketch { ..sketch, links: sketch.links + extra }, 2).symmetry_count() == order
 }
 
 test "a hard graph stops at the work limit, and says what the limit was" {

@@ -3,7 +3,7 @@
 import random { Rng }
 import ./families { cycle, meshed_hubs, paired_hubs, plain, rooks, shrikhande, union }
 import ./model { Sketch, identity, prime_factors }
-import ./survey { answered, survey_in_primes }
+import ./survey { answered, survey }
 
 test "sixteen hubs with five rings each are within a small work limit" {
   var rng = random.new(each(0..3))
@@ -21,12 +21,12 @@ test "many hubs with a small rigid graph each are within a small work limit" {
 }
 
 test "eight hubs with two strongly regular graphs each are within a small work limit" {
-  expect answered(paired_hubs(8, union([rooks(4), shrikhande()])), 1_000_000).1 == 4
+  expect answered(paired_hubs(8, union([rooks(4), shrikhande()])), 1_000_000).orbit_count == 4
 }
 
 // These rings aren't told apart before the search, so it has to look ahead for good children.
 test "thirty meshed hubs with two rings each are within a small work limit" {
-  expect answered(meshed_hubs(30, union([cycle(3), cycle(4)])), 20_000_000).1 == 4
+  expect answered(meshed_hubs(30, union([cycle(3), cycle(4)])), 20_000_000).orbit_count == 4
 }
 
 fn random_rings(count: Size, edit rng: Rng) -> Sketch {
@@ -58,7 +58,7 @@ test "a search that keeps finding better paths loses no symmetry" (seed: u32) {
   (hubs, rings) = (5 + rng.below(2), random_rings(2, edit rng))
 
   // The hubs can be in any order, and each one's rings move independently.
-  for_each_hub = survey_in_primes(rings, 1).1
+  for_each_hub = survey(rings, 1).count_in_primes
   factors = identity(hubs).flat_map(hub => for_each_hub + [hub + 1])
-  expect survey_in_primes(paired_hubs(hubs, rings), 2).1 == prime_factors(factors)
+  expect survey(paired_hubs(hubs, rings), 2).count_in_primes == prime_factors(factors)
 }

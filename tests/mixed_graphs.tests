@@ -12,7 +12,7 @@ import ./families {
   random_latin_square, rooks, shrikhande, switched_triangular, union,
 }
 import ./model { Link, Sketch, identity }
-import ./survey { survey, survey_in_primes }
+import ./survey { survey }
 
 fn painted(sketch: Sketch, colour_of: fn(Int) -> Int) -> Sketch {
   Sketch { ..sketch, colours: identity(sketch.colours.size).map(node => colour_of(node)) }
@@ -98,12 +98,12 @@ fn expect_right_answers(shape: Shape, is_directed: Bool, seed: Int) {
   bare = skeleton(shape, edit rng)
   sketch = dressed(bare, is_directed, edit rng).shuffled(edit rng)
   backtracker = Backtracker.new(sketch)
-  (_, primes) = survey_in_primes(sketch, 3)
+  primes = survey(sketch, 3).count_in_primes
   expect primes == backtracker.count_in_primes()
   expect sketch.graph().canonicalise().orbits == backtracker.orbits()
 
   // The dressing would test little if it broke the skeleton's symmetries.
-  (_, needed) = survey_in_primes(bare, 1)
+  needed = survey(bare, 1).count_in_primes
   expect needed.all(prime => primes.count(p => p == prime) >= needed.count(p => p == prime))
 }
 
@@ -135,8 +135,10 @@ test "only the parity of the twists matters in a large CFI graph, however it's d
     survey(dressed(painted_cfi(base, twists), is_directed, edit same_dress), 2)
   })
 
-  expect surveys.all(found => found.1 == Backtracker.new(base).symmetry_count() << 10)
-  expect surveys[0].0 == surveys[2].0 and surveys[0].0 != surveys[1].0
+  expect surveys.all(
+    found => found.symmetry_count() == Backtracker.new(base).symmetry_count() << 10
+  )
+  expect surveys[0].form == surveys[2].form and surveys[0].form != surveys[1].form
 }
 
 fn with_text_colours(sketch: Sketch) -> Graph<Text, Text> {
@@ -195,7 +197,7 @@ test "every small ring with coloured chords agrees with backtracking" {
       for node in 0..chords { ring.links.push((node, (node + distance) % size, colour)) }
     }
 
-    expect survey(ring, 2).1 == Backtracker.new(ring).symmetry_count()
+    expect survey(ring, 2).symmetry_count() == Backtracker.new(ring).symmetry_count()
   }
 }
 

@@ -46,7 +46,7 @@ test "an atom with two like neighbours is its own mirror image, but can't swap t
 
 test "an atom with four like neighbours has twelve symmetries" {
   methane = atom([0, 1, 1, 1, 1], [1, 2, 3, 4])
-  expect survey(methane).1 == 12
+  expect survey(methane).symmetry_count() == 12
   expect orbits_of(methane) == [0, 1, 1, 1, 1]
 }
 
@@ -59,14 +59,14 @@ test "there are nine inositols" {
   }
 
   unswapped = inositol(6, _ => false)
-  expect survey(unswapped).1 == 6
+  expect survey(unswapped).symmetry_count() == 6
   expect orbits_of(unswapped) == identity(18).map(node => node / 6 * 6)
 }
 
 test "each kind leaves its own symmetries" {
-  expect survey(lone_nodes_with(3, [(sequence, [0, 1, 2], 0)])).1 == 1
-  expect survey(lone_nodes_with(3, [(ring, [0, 1, 2], 0)])).1 == 3
-  expect survey(lone_nodes_with(3, [(set, [0, 1, 2], 0)])).1 == 6
+  expect survey(lone_nodes_with(3, [(sequence, [0, 1, 2], 0)])).symmetry_count() == 1
+  expect survey(lone_nodes_with(3, [(ring, [0, 1, 2], 0)])).symmetry_count() == 3
+  expect survey(lone_nodes_with(3, [(set, [0, 1, 2], 0)])).symmetry_count() == 6
   expect orbits_of(lone_nodes_with(3, [(set, [0, 0, 1], 0)])) == [0, 1, 2]
   expect orbits_of(lone_nodes_with(3, [(ring, [0, 1, 0, 2], 0)])) == [0, 1, 1]
 }
@@ -100,7 +100,7 @@ test "nodes are told apart by how often a relation is added, or a ring repeats" 
 
 test "a graph without nodes can have empty relations" {
   sketch = lone_nodes_with(0, [(ring, [], 1), (set, [], 0), (set, [], 0), (sequence, [], 0)])
-  expect survey(sketch).1 == 1
+  expect survey(sketch).symmetry_count() == 1
   expect form_of(sketch).graph.relations.size == 4
 }
 
@@ -109,7 +109,7 @@ test "every short ring has the symmetries that trying every permutation finds" {
     for digits in 0..3.pow(size) {
       sketch =
         lone_nodes_with(3, [(ring, List.filled_by(size, place => digits / 3.pow(place) % 3), 0)])
-      expect survey(sketch, 2).1 == sketch.symmetries().size
+      expect survey(sketch, 2).symmetry_count() == sketch.symmetries().size
     }
   }
 }

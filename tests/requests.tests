@@ -11,18 +11,18 @@ const small_limit = 20_000_000
 test "20,000 clients with a sequence for each of two servers are answered" {
   set_time_limit(120s)
   var state = Sketch { ..requests(20_000, 2, sequence), is_directed: true }
-  expect answered(state, small_limit).1 == 2
+  expect answered(state, small_limit).orbit_count == 2
   _ = state.relations.pop()
-  expect answered(state, small_limit).1 == 4
+  expect answered(state, small_limit).orbit_count == 4
 }
 
 test "20,000 clients with a set for each of three servers are answered" {
   set_time_limit(120s)
-  expect answered(requests(20_000, 3, set), small_limit).1 == 2
+  expect answered(requests(20_000, 3, set), small_limit).orbit_count == 2
 }
 
 test "five clients of two servers have all their symmetries" {
-  expect survey(Sketch { ..requests(5, 2, sequence), is_directed: true }).1 == 240
+  expect survey(Sketch { ..requests(5, 2, sequence), is_directed: true }).symmetry_count() == 240
 }
 
 // What else a state may have.
@@ -81,5 +81,5 @@ test "the work grows only in step with the clients, however their requests are w
   var state = requests(clients, servers, [sequence, set, ring][rng.below(3)])
   orbits = add_extra(edit state, clients, extra)
   limit = 100 * servers * (state.colours.size + state.links.size + state.relations.size)
-  expect answered(recoloured(state, colours), limit).1 == orbits
+  expect answered(recoloured(state, colours), limit).orbit_count == orbits
 }

@@ -5,16 +5,16 @@ import random
 import ./group_order { order_in_primes }
 import ./model { Sketch, identity, multiplied, sketch_of }
 
-// Checks that several numberings agree, and that their generators are symmetries and have the
-// orbits that are returned. Returns the form, and the order of the group that they generate.
-pub fn survey(sketch: Sketch, numberings: Size = 4) -> (Form<Int, Int>, i128) {
-  (form, primes) = survey_in_primes(sketch, numberings)
-  (form, multiplied(primes))
-}
+// The number of symmetries is kept as its prime factors, since it may be too large for an i128.
+pub data Survey { form: Form<Int, Int>, count_in_primes: List<Int> }
 
-pub fn survey_in_primes(sketch: Sketch, numberings: Size) -> (Form<Int, Int>, List<Int>) {
+pub fn Survey.symmetry_count(self) -> i128 { multiplied(@count_in_primes) }
+
+// Checks that several numberings agree, and that their generators are symmetries and have the
+// orbits that are returned. It counts the symmetries that they generate.
+pub fn survey(sketch: Sketch, numberings: Size = 4) -> Survey {
   size = sketch.colours.size
-  var rng = random.new(size), answers = Set<(Form<Int, Int>, List<Int>)>()
+  var rng = random.new(size), answers = Set<Survey>()
   for _ in 0..numberings {
     shuffled = sketch.shuffled(edit rng)
     found = shuffled.graph().canonicalise()
@@ -29,21 +29,22 @@ pub fn survey_in_primes(sketch: Sketch, numberings: Size) -> (Form<Int, Int>, Li
     }
 
     expect found.orbits == smallest_reachable(generators, size)
-    answers.add((found.form, order_in_primes(generators, size)))
+    answers.add(Survey { form: found.form, count_in_primes: order_in_primes(generators, size) })
   }
 
   expect answers.size == 1
   answers.keys()[0]
 }
 
+pub data Answer { form: Form<Int, Int>, orbit_count: Size }
+
 // Checks that the graph gets one form within the limit, as it's built and after renumbering.
-// Returns that form, and the number of orbits.
-pub fn answered(sketch: Sketch, work_limit: Size) -> (Form<Int, Int>, Size) {
+pub fn answered(sketch: Sketch, work_limit: Size) -> Answer {
   var rng = random.new(sketch.colours.size)
   found = sketch.graph().canonicalise(work_limit)
   other = sketch.shuffled(edit rng).graph().canonicalise(work_limit)
   expect other.form == found.form and Set.of(other.orbits).size == Set.of(found.orbits).size
-  (found.form, Set.of(found.orbits).size)
+  Answer { form: found.form, orbit_count: Set.of(found.orbits).size }
 }
 
 fn smallest_reachable(generators: [List<Int>], size: Size) -> List<Int> {

@@ -7,7 +7,7 @@ import ./model {
   Relation, Sketch, closure, handed, identity, permutations, prime_factors, ring, sequence, set,
   spellings,
 }
-import ./survey { survey, survey_in_primes }
+import ./survey { survey }
 
 fn random_permutation(size: Size, edit rng: Rng) -> List<Int> {
   var images = identity(size)
@@ -39,14 +39,14 @@ test "generators are fewer than the nodes, however many relations there are" {
   set_time_limit(120s)
   relations = permutations(5).map(images => (sequence, images[..3].list(), 0))
   sketch = Sketch { ..plain(5, []), relations: Set.of(relations).keys() }
-  expect survey(sketch, 300).1 == 120
+  expect survey(sketch, 300).symmetry_count() == 120
 }
 
 test "relations under a group have the symmetries that trying every permutation finds" (seed: u32) {
   set_time_limit(120s)
   var rng = random.new(seed)
   sketch = under_a_group(4 + rng.below(2), edit rng)
-  expect survey(sketch).1 == sketch.symmetries().size
+  expect survey(sketch).symmetry_count() == sketch.symmetries().size
 }
 
 // A set that holds a part's nodes keeps them together. So two equal parts that are held by sets of
@@ -60,7 +60,7 @@ test "parts that are held together by sets multiply their symmetries" (seed: u32
   (of_a, of_b) = (a.symmetries().size, b.symmetries().size)
   var all = union([a, b, a, plain(3, [])])
   all.relations.extend([(set, identity(15), 3), (ring, [12, 13, 14], 3)])
-  expect survey(all, 2).1 == of_a * of_a * 2 * of_b * 3
+  expect survey(all, 2).symmetry_count() == of_a * of_a * 2 * of_b * 3
 }
 
 test "a hard graph keeps its symmetries when relations replace its edges" {
@@ -76,8 +76,8 @@ test "a hard graph keeps its symmetries when relations replace its edges" {
   kind = each(sequence, set, ring)
   relations =
     sketch.links.flat_map(((a, b, _)) => [(kind, [a, b].list(), 0), (kind, [b, a].list(), 0)])
-  expect survey_in_primes(Sketch { ..sketch, links: [], relations }, 3).1
-    == survey_in_primes(sketch, 1).1
+  expect survey(Sketch { ..sketch, links: [], relations }, 3).count_in_primes
+    == survey(sketch, 1).count_in_primes
 }
 
 // Rows of nodes, with relations and edges that are repeated all the way along the rows. Refinement
@@ -128,7 +128,7 @@ fn expect_same_as_spelled_out(sketch: Sketch) {
   size = sketch.colours.size
   found = spelled_out(sketch).graph().canonicalise()
   generators = found.generators.map(generator => identity(size).map(node => generator.image(node)))
-  expect survey_in_primes(sketch, 3).1 == order_in_primes(generators, size)
+  expect survey(sketch, 3).count_in_primes == order_in_primes(generators, size)
   expect sketch.graph().canonicalise().orbits == found.orbits[..size]
 }
 

@@ -3,7 +3,7 @@
 import random { Rng }
 import ./families { cycle, plain, product, union, with_hubs }
 import ./model { Sketch, identity, prime_factors }
-import ./survey { survey_in_primes }
+import ./survey { survey }
 
 test "rings of many sizes on two hubs are within a small work limit" {
   var rng = random.new(each(0..3))
@@ -89,5 +89,5 @@ test "uneven pieces keep all their symmetries" (core: Core, seed: u32) {
   set_time_limit(120s)
   var rng = random.new(seed)
   parts = random_parts(core, rng.below(4), 3, edit rng)
-  expect survey_in_primes(parts.sketch(), 3).1 == prime_factors(parts.factors())
+  expect survey(parts.sketch(), 3).count_in_primes == prime_factors(parts.factors())
 }
