@@ -219,6 +219,11 @@ pub fn cfi(base: Sketch, twists: Size) -> Sketch {
   result
 }
 
+// Node 0 is joined to four others, which its handed relation lists.
+pub fn atom(colours: [Int] = [0, 1, 2, 3, 4], neighbours: [Int] = [1, 2, 3, 4]) -> Sketch {
+  Sketch { ..star(5), colours: colours.list(), relations: [(handed, neighbours.list(), 0)] }
+}
+
 // A cycle of carbons, each with an oxygen, a hydrogen and a handedness. Inositol has six.
 pub fn inositol(size: Size, is_swapped: fn(Int) -> Bool) -> Sketch {
   var result = Sketch { ..cycle(size), colours: identity(3 * size).map(node => node / size) }

@@ -1,5 +1,6 @@
 import graphform { Form, Graph }
 import random
+import ./answers { within_exact_limit }
 import ./model { Link, Sketch, Small, identity, pairs, sketch_of, subset }
 
 test "a form is the relabelled graph, whatever the numbering" (small: Small, seed: u32) {
@@ -90,13 +91,6 @@ test "an ordering that ties different colours is refused" {
   ) fails :unordered_edge_colours
 }
 
-test "a search succeeds exactly when its work is within the limit" (small: Small, cut: u16) {
-  graph = small.sketch().graph()
-  found = graph.canonicalise()
-  expect graph.canonicalise(work_limit: found.work) == found
-  if found.work > 0 {
-    for limit in [found.work - 1, Int(cut) % found.work] {
-      expect graph.canonicalise(work_limit: limit) fails :work_limit_exceeded(_)
-    }
-  }
+test "a search succeeds exactly when its work is within the limit" (small: Small, pick: u16) {
+  _ = within_exact_limit(small.sketch(), pick)
 }

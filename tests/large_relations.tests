@@ -1,20 +1,8 @@
 // Relations and the work limit.
 
-import graphform { Canonical }
+import ./answers { within_exact_limit }
 import ./families { inositol, plain }
 import ./model { Sketch, SmallWithRelations, identity, ring, set }
-
-// Also checks that the work that's reported is the smallest limit that allows the search.
-fn within_exact_limit(sketch: Sketch) -> Canonical<Int, Int> {
-  graph = sketch.graph()
-  found = graph.canonicalise()
-  expect graph.canonicalise(work_limit: found.work) == found
-  if found.work > 0 {
-    expect graph.canonicalise(work_limit: found.work - 1) fails :work_limit_exceeded(_)
-  }
-
-  found
-}
 
 test "a search with relations succeeds exactly when its work is within the limit" (
   small: SmallWithRelations,

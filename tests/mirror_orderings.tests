@@ -2,16 +2,12 @@
 
 import graphform { Form }
 import random { Rng }
-import ./families { star }
+import ./families { atom }
 import ./model { Sketch, handed, identity, ring, set, sketch_of }
 
 fn rising(a: Int, b: Int) -> Bool { a < b }
 
 fn falling(a: Int, b: Int) -> Bool { a > b }
-
-fn atom() -> Sketch {
-  Sketch { ..star(5), colours: [0, 1, 2, 3, 4], relations: [(handed, [1, 2, 3, 4], 0)] }
-}
 
 test "a form isn't mirrored with its node colours in another order" {
   form = atom().graph().canonicalise_with(falling, rising).form

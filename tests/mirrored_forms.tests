@@ -2,15 +2,9 @@
 
 import graphform { Form, Graph }
 import random
-import ./families { inositol, star }
+import ./answers { form_of }
+import ./families { atom, inositol }
 import ./model { Link, Sketch, SmallWithRelations, handed, identity, ring, sketch_of }
-
-fn form_of(sketch: Sketch) -> Form<Int, Int> { sketch.graph().canonicalise().form }
-
-// Node 0 is joined to four others.
-fn atom(colours: [Int], neighbours: [Int]) -> Sketch {
-  Sketch { ..star(5), colours: colours.list(), relations: [(handed, neighbours.list(), 0)] }
-}
 
 test "a form's mirror image finds the other hand in a catalogue" {
   left = form_of(atom([0, 1, 2, 3, 4], [1, 2, 3, 4]))

@@ -1,11 +1,11 @@
 // The mirror image of a graph.
 
 import graphform { Graph }
-import ./families { star }
+import ./families { atom }
 import ./model { Sketch, SmallWithRelations, handed, ring, sequence, set, sketch_of }
 
 test "a graph's mirror image has its handed relation swapped, and the original stays as it was" {
-  sketch = Sketch { ..star(5), colours: [0, 1, 2, 3, 4], relations: [(handed, [1, 2, 3, 4], 0)] }
+  sketch = atom()
   graph = sketch.graph()
   var mirror = graph.mirrored()
   expect sketch_of(mirror) == Sketch { ..sketch, relations: [(handed, [2, 1, 3, 4], 0)] }

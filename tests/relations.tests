@@ -1,25 +1,19 @@
 // Forms, generators and orbits of graphs with relations.
 
-import graphform { Form, Graph }
+import graphform { Graph }
 import random
-import ./families { inositol, plain, star }
+import ./answers { form_of }
+import ./families { atom, inositol, plain, star }
 import ./model {
   Relation, Sketch, SmallWithRelations, handed, identity, permutations, ring, sequence, set,
   sketch_of,
 }
 import ./survey { survey }
 
-fn form_of(sketch: Sketch) -> Form<Int, Int> { sketch.graph().canonicalise().form }
-
 fn orbits_of(sketch: Sketch) -> List<Int> { sketch.graph().canonicalise().orbits }
 
 fn lone_nodes_with(size: Size, relations: [Relation]) -> Sketch {
   Sketch { ..plain(size, []), relations: relations.list() }
-}
-
-// Node 0 is joined to four others.
-fn atom(colours: [Int], neighbours: [Int]) -> Sketch {
-  Sketch { ..star(5), colours: colours.list(), relations: [(handed, neighbours.list(), 0)] }
 }
 
 test "an atom with four different neighbours isn't its own mirror image" {

@@ -2,6 +2,7 @@
 
 import graphform { Form }
 import random
+import ./answers { as_lists }
 import ./group_order { order_in_primes }
 import ./model { Sketch, identity, multiplied, sketch_of }
 
@@ -20,8 +21,7 @@ pub fn survey(sketch: Sketch, numberings: Size = 4) -> Survey {
     found = shuffled.graph().canonicalise()
     expect sketch_of(found.form.graph) == shuffled.moved(found.relabelling)
 
-    generators =
-      found.generators.map(generator => identity(size).map(node => generator.image(node)))
+    generators = as_lists(found.generators, size)
     expect not generators.has(identity(size)) and generators.size < max(size, 1)
     for images in generators {
       expect images.sorted() == identity(size)

@@ -1,6 +1,7 @@
 // Relations that leave large groups, where the search has more helpers than nodes to choose from.
 
 import random { Rng }
+import ./answers { as_lists }
 import ./families { cfi, corona, cycle, plain, random_cubic, rooks, shrikhande, union, with_hubs }
 import ./group_order { order_in_primes }
 import ./model {
@@ -127,7 +128,7 @@ fn spelled_out(sketch: Sketch) -> Sketch {
 fn expect_same_as_spelled_out(sketch: Sketch) {
   size = sketch.colours.size
   found = spelled_out(sketch).graph().canonicalise()
-  generators = found.generators.map(generator => identity(size).map(node => generator.image(node)))
+  generators = as_lists(found.generators, size)
   expect survey(sketch, 3).count_in_primes == order_in_primes(generators, size)
   expect sketch.graph().canonicalise().orbits == found.orbits[..size]
 }

@@ -1,9 +1,10 @@
+import ./answers { as_lists }
 import ./model { Sketch, Small, SmallWithRelations, closure, identity, pairs, subset }
 
 fn expect_all_symmetries(sketch: Sketch) {
   size = sketch.colours.size
   found = sketch.graph().canonicalise()
-  generators = found.generators.map(generator => identity(size).map(node => generator.image(node)))
+  generators = as_lists(found.generators, size)
   symmetries = sketch.symmetries()
   expect closure(generators, size) == Set.of(symmetries)
   expect not generators.has(identity(size)) and generators.size < max(size, 1)
