@@ -1,4 +1,4 @@
-// The mirror image of a form.
+// The mirror image of a form. mirror_orderings.tests tries it under the caller's own orderings.
 
 import graphform { Form, Graph }
 import random
@@ -16,15 +16,6 @@ test "a form's mirror image finds the other hand in a catalogue" {
   catalogue = Map<Form<Int, Int>, Text>.of_pairs([(left, "left"), (right, "right")])
   expect catalogue.get(left.mirrored()) == "right"
   expect catalogue.get(right.mirrored()) == "left"
-}
-
-test "a form's mirror image follows the caller's ordering" {
-  graph = atom([0, 1, 2, 3, 4], [1, 2, 3, 4]).graph()
-  form = graph.canonicalise_with((a, b) => a > b, (a, b) => a < b).form
-  sketch = sketch_of(form.graph)
-  expect sketch.colours == [4, 3, 2, 1, 0] and sketch.relations == [(handed, [0, 1, 2, 3], 0)]
-  expect sketch_of(form.mirrored_with((a, b) => a > b, (a, b) => a < b).graph)
-    == Sketch { ..sketch, relations: [(handed, [0, 1, 3, 2], 0)] }
 }
 
 test "a form's mirror image has its relations sorted again" {
@@ -107,38 +98,6 @@ test "a form's mirror image is the form of the model's, and mirrors back" (
   expect mirror.mirrored() == form
   expect (mirror == form) == (sketch.mirrored().least_numbering() == sketch.least_numbering())
   expect mirror.graph == form.graph.mirrored().canonicalise().form.graph
-}
-
-fn before(rises: Bool, a: Int, b: Int) -> Bool {
-  if rises { a < b } else { a > b }
-}
-
-fn form_under(sketch: Sketch, nodes_rise: Bool, edges_rise: Bool) -> Form<Int, Int> {
-  sketch.graph()
-    .canonicalise_with((x, y) => before(nodes_rise, x, y), (x, y) => before(edges_rise, x, y)).form
-}
-
-fn mirrored_under(form: Form<Int, Int>, nodes_rise: Bool, edges_rise: Bool) -> Form<Int, Int> {
-  form.mirrored_with((x, y) => before(nodes_rise, x, y), (x, y) => before(edges_rise, x, y))
-}
-
-// Most nodes look alike but for their relations, so the colours of those decide the numbering.
-test "a form's mirror image is the form of the model's under the caller's orderings too" (
-  seed: u32,
-) {
-  var rng = random.new(seed), nodes = identity(6)
-  var sketch = Sketch { colours: List.filled_by(6, _ => rng.below(4) / 3), links: [] }
-  for _ in 0..1 + rng.below(3) {
-    rng.shuffle(edit nodes)
-    sketch.relations.push((handed, nodes[..4], rng.below(3)))
-    if rng.below(2) == 0 { sketch.links.push((nodes[3], nodes[4], rng.below(3))) }
-  }
-
-  (nodes_rise, edges_rise) = (each(true, false), each(true, false))
-  form = form_under(sketch, nodes_rise, edges_rise)
-  mirror = mirrored_under(form, nodes_rise, edges_rise)
-  expect mirror == form_under(sketch.mirrored().shuffled(edit rng), nodes_rise, edges_rise)
-  expect mirrored_under(mirror, nodes_rise, edges_rise) == form
 }
 
 type Element = carbon | hydrogen | fluorine | chlorine
