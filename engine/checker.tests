@@ -1,19 +1,7 @@
 import sim
 import tasks
 import ../tests/model { Sketch, Small, identity, permutations }
-import ./network { RankedEdge }
-
-fn ends_of(sketch: Sketch) -> Ends {
-  edges = sketch.links.map(((from, to, rank)) => RankedEdge {
-    from: u32(from),
-    to: u32(to),
-    rank: u32(rank),
-  })
-
-  Ends.new(sketch.is_directed, sketch.colours.size, edges)
-}
-
-fn narrow(numbers: [Int]) -> List<u32> { numbers.map(number => u32(number)) }
+import ./fixtures { ends_of, narrow }
 
 // One checker is used throughout, so this also shows that a refusal leaves nothing behind.
 test "a permutation is accepted exactly when it's a symmetry" (small: Small) {

@@ -1,13 +1,12 @@
-test "a node's ends are sorted, and show the direction of each edge" {
-  edges = [(2, 0, 1), (0, 1, 3), (0, 0, 2), (0, 1, 0)].map(((from, to, rank)) => RankedEdge {
-    from: u32(from),
-    to: u32(to),
-    rank: u32(rank),
-  })
+import /tests/families { plain }
+import /tests/model { Sketch }
+import ./fixtures { ends_of }
 
-  directed = Ends.new(true, 4, edges)
+test "a node's ends are sorted, and show the direction of each edge" {
+  sketch = plain(4, [(2, 0, 1), (0, 1, 3), (0, 0, 2), (0, 1, 0)])
+  directed = ends_of(Sketch { ..sketch, is_directed: true })
   expect directed.at(0).map(arc => (arc.target, arc.kind))
     == [(0, 4), (0, 5), (1, 0), (1, 6), (2, 3)]
   expect directed.size() == 4 and directed.at(3).is_empty()
-  expect Ends.new(false, 4, edges).at(1).map(arc => (arc.target, arc.kind)) == [(0, 0), (0, 6)]
+  expect ends_of(sketch).at(1).map(arc => (arc.target, arc.kind)) == [(0, 0), (0, 6)]
 }

@@ -1,16 +1,12 @@
 import /tests/families { complete, corona, cycle, plain, product, union, with_hubs }
 import /tests/installations { alternate_crews, fat_tree, racks }
 import /tests/model { Sketch }
-import ./ends { Ends }
-import ./network { RankedEdge }
+import ./fixtures { encoded, equitable }
 
 fn hubs_of(sketch: Sketch) -> Hubs? {
-  edges = sketch.links.map(((from, to, _)) => RankedEdge { from: u32(from), to: u32(to), rank: 0 })
-  ends = Ends.new(false, sketch.colours.size, edges)
-  arcs = network.encode(List.filled(sketch.colours.size, u32(0)), ends).network
-  var partition = Partition.new(sketch.colours), work = Budget.new(1_000_000)
-  partition.refine(arcs, edit work)
-  find(arcs, partition, edit work)
+  arcs = encoded(Sketch { ..sketch, is_directed: false }).network
+  var work = Budget.new(1_000_000)
+  find(arcs, equitable(arcs, sketch.colours), edit work)
 }
 
 fn hub_nodes(sketch: Sketch) -> List<u32> {

@@ -1,8 +1,11 @@
+import /tests/model { Sketch }
+import ./fixtures { encoded }
+
 type Small = u32 where it < 3
 
 fn encode_triples(is_directed: Bool, triples: [(Small, Small, Small)]) -> Encoded {
-  edges = triples.map(((from, to, rank)) => RankedEdge { from, to, rank })
-  encode([0, 0, 0], Ends.new(is_directed, 3, edges))
+  links = triples.map(((from, to, rank)) => (Int(from), Int(to), Int(rank)))
+  encoded(Sketch { is_directed, colours: [0, 0, 0], links })
 }
 
 fn kind(network: Network, from: Int, to: Int) -> u32? {

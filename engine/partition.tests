@@ -1,24 +1,19 @@
 import random
 import /tests/families { random_cubic, random_regular }
 import /tests/model { Sketch }
-import ./ends { Ends }
-import ./network { RankedEdge }
+import ./fixtures { encoded, equitable }
 
 const size = 9
 
 type Member = u32 where it < size
 type Link { from: Member, to: Member, is_red: Bool }
 
-fn network_of(is_directed: Bool, links: [Link]) -> Network {
-  edges = links.map(link => RankedEdge { from: link.from, to: link.to, rank: u32(link.is_red) })
-  network.encode(List.filled(size, u32(0)), Ends.new(is_directed, size, edges)).network
+fn network_of(is_directed: Bool, drawn: [Link]) -> Network {
+  links = drawn.map(link => (Int(link.from), Int(link.to), Int(link.is_red)))
+  encoded(Sketch { is_directed, colours: List.filled(size, 0), links }).network
 }
 
-fn refined(arcs: Network) -> Partition {
-  var partition = Partition.new(List.filled(arcs.size(), 0)), work = Budget.new(1_000_000)
-  partition.refine(arcs, edit work)
-  partition
-}
+fn refined(arcs: Network) -> Partition { equitable(arcs, List.filled(arcs.size(), 0)) }
 
 // Individualises a node unless it's alone already, and returns the fingerprints.
 fn Partition.single_out(edit self, arcs: Network, node: u32) -> List<u64> {
@@ -93,12 +88,9 @@ fn Partition.outline(self, arcs: Network) -> List<(u32, List<(u32, u32)>)> {
 }
 
 fn expect_no_false_ties(sketch: Sketch) {
-  edges = sketch.links.map(((from, to, _)) => RankedEdge { from: u32(from), to: u32(to), rank: 0 })
-
   // Two more nodes stay in one cell, as the rest of a larger graph would, so refinement finishes.
   count = sketch.colours.size
-  ends = Ends.new(sketch.is_directed, count + 2, edges)
-  arcs = network.encode(List.filled(count + 2, u32(0)), ends).network
+  arcs = encoded(Sketch { ..sketch, colours: sketch.colours + [0, 0] }).network
   start = refined(arcs)
   results = List.filled_by(count, node => {
     var partition = copy start

@@ -1,17 +1,12 @@
-import ./ends { Ends }
-import ./network { RankedEdge }
+import /tests/model { Sketch, identity }
+import ./fixtures { encoded }
 
 // Every node starts in one cell, so the graph has to be regular.
 fn pieces_of(is_directed: Bool, size: Size, steps: [Int], max_piece: Size) -> Pieces? {
-  var edges = List<RankedEdge>(), work = Budget.new(10_000)
-  for node in 0..size {
-    for step in steps {
-      edges.push(RankedEdge { from: u32(node), to: u32((node + step) % size), rank: 0 })
-    }
-  }
-
-  encoded = network.encode(List.filled(size, u32(0)), Ends.new(is_directed, size, edges))
-  split(encoded.network, Partition.new(encoded.classes), max_piece, edit work)
+  links = identity(size).flat_map(node => steps.map(step => (node, (node + step) % size, 0)))
+  graph = encoded(Sketch { is_directed, colours: List.filled(size, 0), links })
+  var work = Budget.new(10_000)
+  split(graph.network, Partition.new(graph.classes), max_piece, edit work)
 }
 
 fn Pieces.sorted_nodes(self) -> List<List<u32>> {

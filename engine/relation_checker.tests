@@ -1,6 +1,7 @@
 import sim
 import tasks
 import ../tests/model { Relation, Sketch, SmallWithRelations, identity, permutations, ring, set }
+import ./fixtures { narrow }
 import ./relations { tally }
 
 fn steps_to_confirm(images: [Int], relations: [Relation], limit: Size = 1000) -> Int {
@@ -9,8 +10,7 @@ fn steps_to_confirm(images: [Int], relations: [Relation], limit: Size = 1000) ->
     RankedRelation { kind, nodes: spelling.least(kind, nodes), rank: u32(colour) }
   })
 
-  from = identity(images.size).map(node => u32(node))
-  generator = symmetry.between(from, images.map(node => u32(node)))
+  generator = symmetry.between(narrow(identity(images.size)), narrow(images))
   var work = Budget.new(limit)
   confirm([generator], images.size, ranked, tally(ranked), edit work)
   work.spent

@@ -1,16 +1,13 @@
 import /tests/families { cycle, with_hubs }
 import /tests/installations { alternate_crews, racks }
 import /tests/model { Sketch, identity }
-import ./ends { Ends }
-import ./network { RankedEdge }
+import ./fixtures { encoded, equitable }
 
 // The nodes of the greatest colours can be helpers.
 fn targets_of(sketch: Sketch, helpers: Size = 0) -> List<u32> {
-  edges = sketch.links.map(((from, to, _)) => RankedEdge { from: u32(from), to: u32(to), rank: 0 })
-  ends = Ends.new(false, sketch.colours.size, edges)
-  arcs = network.encode(List.filled(sketch.colours.size, u32(0)), ends).network
-  var partition = Partition.new(sketch.colours, helpers), work = Budget.new(1_000_000)
-  partition.refine(arcs, edit work)
+  arcs = encoded(Sketch { ..sketch, is_directed: false }).network
+  partition = equitable(arcs, sketch.colours, helpers)
+  var work = Budget.new(1_000_000)
   targets_for(hubs.find(arcs, partition, edit work), arcs, partition).sorted()
 }
 
