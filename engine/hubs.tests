@@ -1,4 +1,4 @@
-import /tests/families { complete, corona, cycle, plain, product, union, with_hubs }
+import /tests/families { complete, corona, cycle, paired_copies, plain, product, union, with_hubs }
 import /tests/installations { alternate_crews, fat_tree, racks }
 import /tests/model { Sketch }
 import ./fixtures { encoded, equitable }
@@ -34,4 +34,10 @@ test "there are no hubs if no node stands out, or too many do" {
   sketch =
     each(product(cycle(9), complete(3)), corona(cycle(9), plain(2, [])), with_hubs(cycle(20), 2))
   expect hubs_of(sketch) is none
+}
+
+// tests/many_choices.tests relies on this to reach the search's look-ahead.
+test "paired copies have no hubs" {
+  rings = union([cycle(3), cycle(each(4, 20))])
+  expect hubs_of(paired_copies(each(8, 12, 16), rings)) is none
 }

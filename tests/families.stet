@@ -74,6 +74,27 @@ pub fn meshed_hubs(hubs: Size, ornament: Sketch) -> Sketch {
   result
 }
 
+// Like `paired_hubs` with no hubs: each pair's node is joined to every node of both its copies. The
+// pairs are repeated until they're over a quarter of the nodes, and so too many to be hubs
+// themselves.
+pub fn paired_copies(copies: Size, ornament: Sketch) -> Sketch {
+  require copies >= 2
+
+  width = ornament.colours.size
+  var result = union(List.filled(copies, ornament))
+  while 3 * result.colours.size <= 4 * copies * width {
+    for (a, b, _) in complete(copies).links {
+      pair = result.colours.size
+      result.colours.push(-1)
+      for node in 0..width {
+        result.links.extend([(a * width + node, pair, 0), (b * width + node, pair, 0)])
+      }
+    }
+  }
+
+  result
+}
+
 // Joins each node of one graph to the same node of the other.
 pub fn linked(a: Sketch, b: Sketch) -> Sketch {
   var result = union([a, b])

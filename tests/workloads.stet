@@ -19,7 +19,7 @@ pub type Workload =
   | pieces_at_each_leaf
   | deep_path_to_many_pieces
   | main_piece_at_each_check
-  | many_choices
+  | look_alikes_on_paired_hubs
   | looking_ahead
   | long_check
   | handed_relations
@@ -45,7 +45,7 @@ fn sketch_of(workload: Workload) -> Sketch {
     }
     :main_piece_at_each_check =>
       with_hubs(union(List.filled_by(60, i => cycle(4 + 2 * i)) + [cycle(4000)]), 2)
-    :many_choices => paired_hubs(34, union(List.filled_by(5, i => cycle(3 + i))))
+    :look_alikes_on_paired_hubs => paired_hubs(34, union(List.filled_by(5, i => cycle(3 + i))))
     :looking_ahead => meshed_hubs(34, union([cycle(3), cycle(4)]))
     :long_check => complement(cfi(random_cubic(60, edit rng), 1))
     :handed_relations => inositol(3000, _ => false)
