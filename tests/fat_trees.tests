@@ -1,4 +1,4 @@
-// A data centre's network. bench/installations.stet has larger ones.
+// A data centre's network. bench/main.stet has larger ones.
 
 import random
 import ./installations { FatTree, fat_tree, recoloured }
